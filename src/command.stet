@@ -1,0 +1,51 @@
+// Reads what a player types.
+
+import ./prose { capitalized }
+
+const max_name_size = 16
+const default_room = "Tavern"
+
+// The name of a player or a room. Others see it, so it can't hold anything that passes for a
+// message.
+pub type Name = Text
+  where 1 <= it.size <= max_name_size and it.bytes.all(byte => byte.is_letter() or byte.is_digit())
+
+pub type Command = join(player: Name, room: Name) | help | quit | blank
+
+// What to tell a player whose line isn't a command.
+pub data Misuse { advice: Text }
+
+pub fn parse(line: [u8]) -> Command {
+  text = line.utf8_lossy().lower_ascii()
+  match text.words().list() {
+    [] => :blank
+    ["join", player] => :join(parse_name(player), default_room)
+    ["join", player, room] => :join(parse_name(player), parse_name(room))
+    ["join", ..] => fail Misuse { advice: "Type: join NAME, or join NAME ROOM" }
+    ["help"] => :help
+    ["quit"] => :quit
+    else => fail Misuse { advice: "That isn't a command. Type help for the list." }
+  }
+}
+
+fn parse_name(word: Str) -> Name {
+  Name.of(capitalized(word))
+    else fail Misuse { advice: "A name is 1 to {max_name_size} letters (a to z) or digits." }
+}
+
+pub const help_text = """
+  Commands
+    join NAME [ROOM]  sit down in a room
+    help, quit
+  """
+
+expect parse("JOIN aNN") == :join("Ann", "Tavern")
+expect parse("  join ann  loft ") == :join("Ann", "Loft")
+expect parse("join") fails Misuse { .. }
+expect parse("join ann:") fails Misuse { .. }
+expect parse("join élan") fails Misuse { .. }
+expect parse("join abcdefghijklmnopq") fails Misuse { .. }
+
+test "any bytes are a command or a misuse" (line: List<u8>) {
+  _ = parse(line) catch _ {}
+}

@@ -1,0 +1,75 @@
+// These tests run the real main on a simulated network and clock, so a wait takes no time and a
+// race can be repeated.
+import tasks
+import server/scenarios { checkpoint, close, send_sigterm, write_bytes }
+
+const welcome = "Welcome to The Couplet Comes True. Type join NAME to sit down, or help.\n"
+
+fn with_server(scenario: fn()) {
+  scenarios.run(main, settings: ["--listen", "127.0.0.1:8090"], scenario)
+}
+
+// Sends text on the named connection, which stays open, and returns what arrives within a second.
+fn send(connection: Str, text: Str) -> Text {
+  write_bytes(connection, text, 1s).bytes().utf8_lossy()
+}
+
+fn receive(connection: Str) -> Text { send(connection, "") }
+
+test "players hear who comes and goes in their own room" with scenarios {
+  with_server(() => {
+    expect send("ann", "join ann\r\n") == welcome + "Ann has joined Tavern. Here now: Ann.\n"
+    expect send("cy", "join cy loft\n") == welcome + "Cy has joined Loft. Here now: Cy.\n"
+    _ = send("bob", "join bob\n")
+    expect receive("ann") == "Bob has joined Tavern. Here now: Ann and Bob.\n"
+
+    reply = write_bytes("bob", "quit\n", 1s)
+    expect reply.bytes() == "Farewell.\n" and reply.is_closed()
+    expect receive("ann") == "Bob has left.\n"
+    expect receive("cy") == ""
+  })
+}
+
+test "a dropped connection frees its name" with scenarios {
+  with_server(() => {
+    _ = send("first", "join ann\n")
+    expect send("second", "join ANN\n")
+      .ends_with("! Somebody in that room is already called Ann.\n")
+    close("first")
+    _ = receive("second")
+    expect send("second", "join ann\n") == "Ann has joined Tavern. Here now: Ann.\n"
+  })
+}
+
+test "a bad line gets advice, before and after joining" with scenarios {
+  with_server(() => {
+    _ = receive("ann")
+    for _ in 0..2 {
+      expect send("ann", "dance\n\n") == "! That isn't a command. Type help for the list.\n"
+      expect send("ann", "a".repeat(5000) + "\n") == "! That's too long. The limit is 256 bytes.\n"
+      expect send("ann", "help\n").contains("join NAME [ROOM]")
+      _ = send("ann", "join ann\n")
+    }
+
+    expect send("ann", "join bob\n") == "! You've already joined.\n"
+  })
+}
+
+test "of seven who join at once, six get a seat" with scenarios {
+  with_server(() => {
+    replies = simulate(only: [], () => tasks.map_index(7, i => send("p{i}", "join p{i}\n")))
+    expect replies.count(reply => reply.contains("has joined")) == 6
+    expect replies.count(reply => reply.contains("! That room is full.")) == 1
+  })
+}
+
+test "a shutdown tells the players, and doesn't wait for them" with scenarios {
+  with_server(() => {
+    _ = send("ann", "join ann\n")
+    since = checkpoint()
+    send_sigterm()
+    expect since.exit_codes() == [0]
+    expect checkpoint().at - since.at < 1000
+    expect receive("ann") == "! The server is closing.\n"
+  })
+}

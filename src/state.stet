@@ -1,0 +1,51 @@
+// The rooms, which all connections share. A change runs on a draft, so if it fails or panics, the
+// rooms stay as they were and the other connections carry on.
+import shared_state { SharedState, Table, Visitor }
+import tasks
+import ./command { Name }
+import ./room { Outbox, Room }
+
+const room_changed = tasks.Notify.new()
+
+pub shared port Shared = SharedState<State>
+
+// A room goes when its last player does, so the listener's limit on connections also limits these.
+pub type State { rooms: Table<Name, Room> = Table() }
+
+fn State.visit_tables(edit self, edit visitor: Visitor) { @rooms.visit(edit visitor) }
+
+pub fn new() -> SharedState<State> { shared_state.new(State {}, State.visit_tables) }
+
+// A player's place in a room. However their connection ends, this is dropped and they leave.
+pub unique type Seat { room: Name, player: Name } cleanup leave(room, player)
+
+pub fn join(room: Name, player: Name) -> Seat {
+  shared_state.change(Shared, (state, tx) => {
+    state.rooms.get_or_insert(room, Room.new(room)).join(player)
+    tx.wake_all(news_of(room))
+  })
+
+  Seat { room, player }
+}
+
+fn leave(name: Name, player: Name) {
+  shared_state.change(Shared, (state, tx) => {
+    edit room = state.rooms.get_to_edit(name) else return
+    room.leave(player)
+    if room.is_empty() { state.rooms.remove(name) }
+    tx.wake_all(news_of(name))
+  })
+}
+
+fn news_of(room: Name) -> tasks.Notify { room_changed.derive_from_text(room) }
+
+// This is woken whenever the player may have something new to be sent.
+pub fn Seat.news(self) -> tasks.Notify { news_of(@room) }
+
+pub fn Seat.has_output(self) -> Bool {
+  shared_state.read(Shared, state => state.rooms.at(@room).has_output_for(@player))
+}
+
+pub fn Seat.take_outbox(self) -> Outbox {
+  shared_state.change(Shared, (state, _) => state.rooms.at_to_edit(@room).take_outbox(@player))
+}

@@ -1,0 +1,100 @@
+// Handles one connection: it reads each line as a command, and sends replies and the room's news.
+import net
+import tasks
+import server/listener
+import ./command { Command, help_text }
+import ./state { Seat }
+
+const max_line_size = 256
+const welcome = "Welcome to The Couplet Comes True. Type join NAME to sit down, or help.\n"
+
+pub const options: listener.Options = listener.Options {
+  idle_timeout: 10m,
+  shutdown_timeout: 4s,
+  files_per_connection: 0,
+  memory_per_connection: 160 << 10,  // A full outbox, and another that's being sent.
+  limits: tasks.Limits { cpu: :per_slice(10s), memory: 4 << 20 },
+}
+
+pub fn handle_connection(edit connection: listener.Connection) {
+  connection.send(welcome)
+  if wait_for_join(edit connection) is some(seat) { play(edit connection, seat) }
+}
+
+// Returns none if the player quits first.
+fn wait_for_join(edit connection: listener.Connection) -> Seat? {
+  loop {
+    connection.mark_idle()
+    line = connection.read_line(max_line_size) catch :too_long {
+      skip_long_line(edit connection)
+      continue
+    }
+
+    match understand(edit connection, line) else continue {
+      :join(player, room) => {
+        return state.join(room, player) catch e {
+          refuse(edit connection, e.reason)
+          continue
+        }
+      }
+      :help => connection.send("{help_text}\n")
+      :blank => {}
+      :quit => {
+        connection.send("Farewell.\n")
+        return none
+      }
+    }
+  }
+}
+
+fn play(edit connection: listener.Connection, seat: Seat) {
+  // A player may wait long for others. TCP keepalive drops one whose machine has gone.
+  connection.idle_timeout = forever
+  loop {
+    outbox = seat.take_outbox()
+    connection.send(outbox.text)
+    if outbox.is_last { return }
+
+    connection.mark_idle()
+    line = connection.read_line_or(
+      max_line_size,
+      seat.news(),
+      () => seat.has_output(),
+    ) catch :too_long {
+      skip_long_line(edit connection)
+      continue
+    }
+
+    match understand(edit connection, line else continue) else continue {
+      :join(..) => refuse(edit connection, "You've already joined.")
+      :help => connection.send("{help_text}\n")
+      :blank => {}
+      :quit => return connection.send("Farewell.\n")
+    }
+  }
+}
+
+// Players are people, who mistype, so a bad line gets advice and doesn't end the connection.
+fn understand(edit connection: listener.Connection, line: [u8]) -> Command? {
+  command.parse(line) catch e {
+    refuse(edit connection, e.advice)
+    none
+  }
+}
+
+fn skip_long_line(edit connection: listener.Connection) {
+  connection.skip_line()
+  refuse(edit connection, "That's too long. The limit is {max_line_size} bytes.")
+}
+
+fn refuse(edit connection: listener.Connection, reason: Str) { connection.send("! {reason}\n") }
+
+// The listener calls this whenever a connection ends, unless handle_connection returned normally.
+pub fn send_goodbye(socket: net.Conn, reason: listener.EndReason) {
+  match reason {
+    :full => _ = Net.write(socket, "! The server is full. Try again later.\n")
+    :draining => _ = Net.write(socket, "! The server is closing.\n")
+    :idle => _ = Net.write(socket, "! You've been quiet too long. Farewell.\n")
+    :too_long | :stopped(_) | :closed | :aborted => {}
+  }
+}
