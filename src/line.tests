@@ -1,0 +1,88 @@
+fn read(text: Str) -> Line { Line.of(cards.spell(text)) }
+
+test "the spec's line scans, and puts the goat in the moat" {
+  line = read("the miller's goat fell in the moat")
+  expect line.event == :fall(:goat, :moat)
+  expect line.text() == "The miller's goat fell in the moat"
+  expect line.last_card() == :noun(:place(:moat))
+  expect line.phrases() == [:millers, :fell_in]
+}
+
+test "each kind of verb has its event" {
+  expect read("the goat went marching to the mill").event == :go(:goat, :mill)
+  expect read("the old tureen fell in the moat").event == :roll(:tureen, :moat)
+  expect read("at dawn the king pursued the queen").event == :follow(:king, :queen)
+  expect read("the miller found the golden ring").event == :seek(:miller, :ring)
+  expect read("the maid then called the poor old snail").event == :summon(:maid, :snail)
+  expect read("the snail then stole the ale unseen").event == :grab(:snail, :ale)
+  expect read("the miller then threw down the spade").event == :drop(:miller, :spade)
+  expect read("the queen got married to the goat").event == :wed(:queen, :goat)
+  expect read("alas the queen divorced the goat").event == :jilt(:queen, :goat)
+}
+
+test "a line is written with its pauses" {
+  expect read("alas the king pursued the queen").text() == "Alas, the king pursued the queen"
+  expect read("the king fell in the moat poor thing").text().ends_with("the moat, poor thing")
+}
+
+test "a line has to keep the meter" {
+  expect read("the goat fell in the moat") fails Flaw.wrong_length(_)
+  expect read("at dawn the miller's goat fell in the moat") fails Flaw.wrong_length(_)
+  expect read("the goat stole the golden tureen") fails Flaw.off_beat(_, 2)
+  expect read("the goat then picked up the tureen") fails Flaw.off_beat(_, 5)
+  expect read("the old goat fell in the old moat") fails Flaw.off_beat(_, 2)
+  expect read("the golden goat wed the miller") fails Flaw.off_beat(_, 4)
+}
+
+test "a line has to be a sentence that makes sense" {
+  expect read("") fails Flaw.misshapen
+  expect read("the goat the moat the king the ring") fails Flaw.misshapen
+  expect read("the goat fell in the moat at dawn") fails Flaw.misshapen
+  expect read("unseen the goat fell in the moat") fails Flaw.misshapen
+  expect read("the goat golden the moat") fails Flaw.misshapen
+  expect read("the moat went marching to the mill") fails Flaw.senseless(_, :go)
+  expect read("the goat got married to the ring") fails Flaw.senseless(_, :wed)
+}
+
+fn lines_with(phrase: Phrase) -> List<Text> {
+  match phrase.role {
+    :verb(_) => ["moat", "king", "ring"].flat_map(object => [
+      "the goat {phrase.text} the {object}",
+      "the miller {phrase.text} the {object}",
+      "the golden goat {phrase.text} the {object}",
+      "the golden goat then {phrase.text} the {object}",
+    ])
+    :opener => ["{phrase.text} the goat fell in the moat"]
+    :describer => [
+      "the {phrase.text} goat fell in the moat",
+      "the {phrase.text} tureen fell in the moat",
+    ]
+    :closer(_) => ["the goat fell in the moat {phrase.text}"]
+  }
+}
+
+test "every phrase can be played, in a line that reads back the same" {
+  for phrase in Phrase.all {
+    lines = lines_with(phrase).filter_map(text => some(read(text)) catch _ { none })
+    expect not lines.is_empty()
+    for line in lines { expect read(line.text()) == line }
+  }
+}
+
+test "any cards are a line or have a flaw" (some_cards: List<Card>) {
+  _ = Line.of(some_cards) catch _ {}
+}
+
+test "a card that's added to a short line can't change its meaning, or leave it with no rhyme" {
+  short = cards.spell("the goat fell in the moat")
+  var lines = List<Line>()
+  for card in cards.all_cards() {
+    for at in 0..=short.size {
+      lines.push(Line.of(short[..at] + [card] + short[at..]) catch _ { continue })
+    }
+  }
+
+  // These are the 6 openers, the 12 closers, and the 7 long describers before either noun.
+  expect lines.size == 6 + 12 + 7 * 2
+  expect lines.all(line => line.event == :fall(:goat, :moat) and line.last_card().sound() != none)
+}
