@@ -1,4 +1,6 @@
 // What the tests of several modules share.
+import ./cards
+import ./line { Line }
 import ./village { Village }
 
 // The miller and the quill are at the mill, the king and the ring at the spring, the queen and the
@@ -10,3 +12,5 @@ pub fn sample_village() -> Village {
     [:moat, :spring, :green, :glade, :jail, :mill],
   )
 }
+
+pub fn read_line(text: Str) -> Line { Line.of(cards.spell(text)) }
