@@ -41,12 +41,15 @@ pub type Mismatch =
 
 pub fn Ballad.new(village: Village) -> Ballad { Ballad { opening: village, village } }
 
+// The second line is judged in the village that the first has left.
+pub spec fn Ballad.accepts(self, first: SignedLine, second: SignedLine) -> Bool {
+  first.author != second.author
+    and first.line.last_card().rhymes_with(second.line.last_card())
+    and after_both(@village, first.line, second.line) is not none
+}
+
 pub fn Ballad.add(edit self, first: SignedLine, second: SignedLine) fails Mismatch {
-  // The second line is judged in the village that the first has left.
-  claim succeeds
-    == (first.author != second.author
-      and first.line.last_card().rhymes_with(second.line.last_card())
-      and after_both(old @village, first.line, second.line) is not none)
+  claim succeeds == (old self).accepts(first, second)
 
   // A couplet takes effect whole, or not at all.
   claim if succeeds {

@@ -1,0 +1,191 @@
+// One game. In a turn, a player may answer one waiting line, and then offers a line or passes. The
+// player who opens has nothing to answer, so they get an extra turn at the end, only for answering.
+import random { Rng }
+import ./ballad { Ballad, Mismatch, SignedLine }
+import ./cards { Phrase }
+import ./ending { Ending }
+import ./hand { Hand }
+import ./line { Line }
+import ./village { Obstacle, Village }
+
+pub const min_players = 2
+
+pub data Player { name: Text, hand: Hand, ending: Ending, has_left: Bool = false }
+
+pub data WaitingLine { number: Int, signed: SignedLine }
+
+pub type Game {
+  pub readonly players: List<Player>,  // in the order of play
+  pub readonly rounds: Size,
+  pub readonly ballad: Ballad,
+  pub readonly waiting: List<WaitingLine> = [],
+  pub readonly turn: Size = 0,
+  pub readonly has_answered: Bool = false,  // in this turn
+  lines_offered: Size = 0,
+  rng: Rng,
+}
+  // Only an answer changes the village or the ballad.
+  claim every method except [answer] { identical(@ballad, old @ballad) }
+
+pub type Refusal =
+  | not_your_turn
+  | not_in_hand(Phrase)
+  | cannot_happen(Obstacle)
+  | too_late_to_offer
+  | already_answered
+  | no_such_line(Int)
+  | mismatch(Mismatch)
+
+pub fn Game.new(names: [Text], rounds: Size, seed: i128) -> Game {
+  require names.size >= min_players
+
+  var rng = random.new(seed)
+  village = Village.scattered(edit rng)
+  var players = List<Player>()
+  for name in names {
+    players.push(Player {
+      name,
+      hand: Hand.dealt(edit rng),
+      ending: Ending.dealt(village, edit rng),
+    })
+  }
+
+  rng.shuffle(edit players)
+  Game { players, rounds, ballad: Ballad.new(village), rng }
+}
+
+// ## Turns
+
+fn Game.last_turn(self) -> Int { @rounds * @players.size }
+
+pub fn Game.is_last_turn(self) -> Bool { @turn == @last_turn() }
+
+pub fn Game.is_over(self) -> Bool {
+  @turn > @last_turn() or @players.count(player => not player.has_left) < min_players
+}
+
+fn Game.seat(self) -> Int { @turn % @players.size }
+
+// Counts from 1.
+pub fn Game.round(self) -> Int { @turn / @players.size + 1 }
+
+pub fn Game.current_player(self) -> read Player { @players[@seat()] }
+
+pub fn Game.is_turn_of(self, name: Str) -> Bool {
+  not @is_over() and @current_player().name == name
+}
+
+pub fn Game.player(self, name: Str) -> read Player {
+  @players.first_where(player => player.name == name) else panic("only a player is looked up")
+}
+
+fn Game.end_turn(edit self) {
+  @has_answered = false
+  @turn += 1
+  while not @is_over() and @current_player().has_left { @turn += 1 }
+}
+
+// ## Moves
+
+spec fn Game.may_play(self, name: Str, line: Line) -> Bool {
+  @is_turn_of(name) and @current_player().hand.covers(line)
+}
+
+fn Game.check_may_play(self, name: Str, line: Line) {
+  if not @is_turn_of(name) { fail Refusal.not_your_turn }
+  if @current_player().hand.missing_for(line) is some(phrase) { fail Refusal.not_in_hand(phrase) }
+}
+
+fn Game.spend_cards(edit self, line: Line) {
+  seat = @seat()
+  @players[seat].hand.spend(line, edit @rng)
+}
+
+// Leaves a line waiting for an answer, ends the turn, and returns the line's number.
+pub fn Game.offer(edit self, name: Str, line: Line) -> Int fails Refusal {
+  claim succeeds
+    == ((old self).may_play(name, line)
+      and not (old self).is_last_turn()
+      and (old @ballad).village.obstacle_to(line.event) is none)
+  claim if succeeds {
+    @waiting
+      == old @waiting + [WaitingLine { number: result, signed: SignedLine { author: name, line } }]
+  }
+
+  claim if fails { identical(self, old self) }
+
+  @check_may_play(name, line)
+  if @is_last_turn() { fail Refusal.too_late_to_offer }
+  if @ballad.village.obstacle_to(line.event) is some(obstacle) {
+    fail Refusal.cannot_happen(obstacle)
+  }
+
+  @lines_offered += 1
+  @waiting.push(WaitingLine { number: @lines_offered, signed: SignedLine { author: name, line } })
+  @spend_cards(line)
+  @end_turn()
+  @lines_offered
+}
+
+fn Game.waiting_line(self, number: Int) -> SignedLine? {
+  @waiting.first_where(each => each.number == number)?.signed
+}
+
+// Completes the waiting line that has this number, so that both lines happen.
+pub fn Game.answer(edit self, name: Str, number: Int, line: Line) fails Refusal {
+  claim succeeds
+    == ((old self).may_play(name, line)
+      and not old @has_answered
+      and (old self).waiting_line(number) is some(first)
+      and (old @ballad).accepts(first, SignedLine { author: name, line }))
+
+  // The ballad gains just these two lines, and the first can't be answered again.
+  claim if succeeds {
+    @ballad.couplets.last() is some(couplet)
+      and @ballad.couplets == old @ballad.couplets + [couplet]
+      and (old self).waiting_line(number) == couplet.first
+      and couplet.second == SignedLine { author: name, line }
+      and @waiting_line(number) is none
+  }
+
+  // A refused answer costs no card and no turn, and leaves the first line waiting.
+  claim if fails { identical(self, old self) }
+
+  @check_may_play(name, line)
+  if @has_answered { fail Refusal.already_answered }
+  first = @waiting_line(number) else fail Refusal.no_such_line(number)
+  @ballad.add(first, SignedLine { author: name, line }) catch e { fail Refusal.mismatch(e) }
+
+  @waiting.retain(each => each.number != number)
+  @spend_cards(line)
+  @has_answered = true
+  if @is_last_turn() { @end_turn() }
+}
+
+// Ends the turn with no line, in exchange for a new hand.
+pub fn Game.pass(edit self, name: Str) fails Refusal {
+  if not @is_turn_of(name) { fail Refusal.not_your_turn }
+  seat = @seat()
+  @players[seat].hand = Hand.dealt(edit @rng)
+  @end_turn()
+}
+
+// The player's lines go on waiting, and their turns are skipped.
+pub fn Game.leave(edit self, name: Str) {
+  was_their_turn = @is_turn_of(name)
+  for edit player in @players {
+    if player.name == name { player.has_left = true }
+  }
+
+  if was_their_turn { @end_turn() }
+}
+
+pub fn Game.winners(self) -> List<Player> {
+  require @is_over()
+  claim every player: Player {
+    result.has(player)
+      == (@players.has(player) and not player.has_left and player.ending.is_true(@ballad.village))
+  }
+
+  @players.filter(player => not player.has_left and player.ending.is_true(@ballad.village))
+}

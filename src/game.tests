@@ -1,0 +1,110 @@
+import ./fixtures { read_line, sample_village }
+
+const goat_in_moat = "the miller's goat fell in the moat"
+const goat_takes_coat = "and then the goat picked up the coat"
+
+// Everyone has the same hand. Ann and Cy want the goat in the moat with the coat, and Bob wants it
+// there with the ring.
+fn sample_game(rounds: Size) -> Game {
+  hand = Hand { phrases: [:fell_in, :picked_up, :and_then, :millers] }
+  coat = Ending { traveler: :goat, destination: :moat, fortune: :owns(:goat, :coat) }
+  Game {
+    players: [
+      Player { name: "Ann", hand, ending: coat },
+      Player { name: "Bob", hand, ending: Ending { ..coat, fortune: :owns(:goat, :ring) } },
+      Player { name: "Cy", hand, ending: coat },
+    ],
+    rounds,
+    ballad: Ballad.new(sample_village()),
+    rng: random.new(1),
+  }
+}
+
+// Passes until the game is over, and returns whose turns those were.
+fn Game.pass_to_the_end(edit self) -> List<Text> {
+  var names = List<Text>()
+  while not @is_over() {
+    name = @current_player().name
+    @pass(name)
+    names.push(name)
+  }
+
+  names
+}
+
+fn Game.winner_names(self) -> List<Text> { @winners().map(player => player.name) }
+
+test "a line waits, for as long as it takes, and happens when it's answered" {
+  var game = sample_game(2)
+  expect game.offer("Ann", read_line(goat_in_moat)) == 1
+  game.pass("Bob")
+  expect game.ballad.village == sample_village()
+
+  game.answer("Cy", 1, read_line(goat_takes_coat))
+  expect game.ballad.village.place_of(:goat) == :moat and game.waiting == []
+  expect not game.player("Ann").hand.phrases.has(:fell_in)
+  expect not game.player("Cy").hand.phrases.has(:picked_up)
+
+  _ = game.pass_to_the_end()
+  expect game.winner_names() == ["Ann", "Cy"]
+}
+
+test "moves out of turn, or without the cards, are refused" {
+  var game = sample_game(2)
+  expect game.offer("Bob", read_line(goat_in_moat)) fails :not_your_turn
+  expect game.pass("Bob") fails :not_your_turn
+  expect game.offer("Ann", read_line("the golden goat fell in the moat")) fails :not_in_hand(
+    :golden
+  )
+  expect game.offer("Ann", read_line(goat_takes_coat)) fails :cannot_happen(:out_of_reach(_, _))
+  expect game.answer("Ann", 1, read_line(goat_in_moat)) fails :no_such_line(1)
+}
+
+test "a turn has one answer, and then goes on" {
+  var game = sample_game(2)
+  _ = game.offer("Ann", read_line(goat_in_moat))
+  _ = game.offer("Bob", read_line("the miller's king fell in the green"))
+  game.answer("Cy", 1, read_line(goat_takes_coat))
+  expect game.answer(
+    "Cy",
+    2,
+    read_line("the miller's goat fell in the green"),
+  ) fails :already_answered
+  expect game.offer("Cy", read_line("the miller's goat fell in the green")) == 3
+  expect game.is_turn_of("Ann") and not game.has_answered
+}
+
+test "the opener has the last word, which can only be an answer" {
+  var game = sample_game(1)
+  game.pass("Ann")
+  _ = game.offer("Bob", read_line(goat_in_moat))
+  game.pass("Cy")
+  game.players[0].hand = sample_game(1).players[0].hand
+  expect game.offer("Ann", read_line(goat_in_moat)) fails :too_late_to_offer
+  game.answer("Ann", 1, read_line(goat_takes_coat))
+  expect game.is_over()
+  expect game.pass(each("Ann", "Bob")) fails :not_your_turn
+}
+
+test "everyone gets their rounds, and a silent game has no winner" {
+  var game = sample_game(2)
+  expect game.pass_to_the_end() == ["Ann", "Bob", "Cy", "Ann", "Bob", "Cy", "Ann"]
+  expect game.winner_names() == []
+}
+
+test "a player who leaves is skipped and can't win, but their line can be answered" {
+  var game = sample_game(2)
+  _ = game.offer("Ann", read_line(goat_in_moat))
+  game.leave("Ann")
+  game.answer("Bob", 1, read_line(goat_takes_coat))
+  expect game.pass_to_the_end() == ["Bob", "Cy", "Bob", "Cy"]
+  expect game.winner_names() == ["Cy"]
+}
+
+test "leaving passes the turn on, and ends the game if only one is left" {
+  var game = sample_game(2)
+  game.leave("Ann")
+  expect game.is_turn_of("Bob")
+  game.leave("Cy")
+  expect game.is_over()
+}
