@@ -36,6 +36,11 @@ pub type Refusal =
   | no_such_line(Int)
   | mismatch(Mismatch)
 
+// A crowd plays fewer rounds, so that a game doesn't drag.
+pub fn rounds_for(players: Int) -> Size {
+  if players <= 3 { 5 } else { 4 }
+}
+
 pub fn Game.new(names: [Text], rounds: Size, seed: i128) -> Game {
   require names.size >= min_players
 

@@ -1,0 +1,96 @@
+// Finds lines that a player could say. It's given no ending, so a hint is legal but not wise.
+import random { Rng }
+import ./cards { Card, Noun, Phrase }
+import ./game { WaitingLine }
+import ./hand { Hand }
+import ./line { Line, event_of }
+import ./village { Event, Village }
+
+// A line's meaning and rhyme, before it's padded to fit the meter.
+data Sketch { subject: Noun, verb: Phrase, object: Noun, closer: Phrase?, event: Event }
+
+pub fn line_to_offer(hand: Hand, village: Village, edit rng: Rng) -> Line? {
+  for sketch in shuffled_sketches(hand, edit rng) {
+    if sketch.can_happen_in(village) and sketch.fitted(hand) is some(line) { return line }
+  }
+
+  none
+}
+
+// Returns the number of one of these lines, and an answer to it.
+pub fn answer_to(
+  waiting: [WaitingLine],
+  hand: Hand,
+  village: Village,
+  edit rng: Rng,
+) -> (Int, Line)? {
+  for sketch in shuffled_sketches(hand, edit rng) {
+    answered = waiting.first_where(each => sketch.answers(each.signed.line, village)) else continue
+    if sketch.fitted(hand) is some(line) { return (answered.number, line) }
+  }
+
+  none
+}
+
+fn shuffled_sketches(hand: Hand, edit rng: Rng) -> List<Sketch> {
+  nouns = cards.all_nouns()
+  closers = optional(hand.phrases.filter(phrase => phrase.role is :closer(_)))
+  var sketches = List<Sketch>()
+  for verb in hand.phrases {
+    :verb(action) = verb.role else continue
+    for subject in nouns {
+      for object in nouns {
+        event = event_of(subject, action, object) else continue
+        for closer in closers {
+          sketches.push(Sketch { subject, verb, object, closer, event })
+        }
+      }
+    }
+  }
+
+  rng.shuffle(edit sketches)
+  sketches
+}
+
+// The choices of using none of these phrases, or one.
+fn optional(phrases: [Phrase]) -> List<Phrase?> {
+  var choices: List<Phrase?> = [none]
+  for phrase in phrases { choices.push(phrase) }
+  choices
+}
+
+fn Sketch.can_happen_in(self, village: Village) -> Bool { village.obstacle_to(@event) is none }
+
+fn Sketch.answers(self, first: Line, village: Village) -> Bool {
+  last_card: Card = if @closer is some(closer) { :phrase(closer) } else { :noun(@object) }
+  first.last_card().rhymes_with(last_card)
+    and village.after(first.event) is some(midway)
+    and @can_happen_in(midway)
+}
+
+// Tries each way to pad the sketch with an opener, describers and "then", until one scans.
+fn Sketch.fitted(self, hand: Hand) -> Line? {
+  describers = optional(hand.phrases.filter(phrase => phrase.role is :describer))
+  for opener in optional(hand.phrases.filter(phrase => phrase.role is :opener)) {
+    for first in describers {
+      for second in describers {
+        start = as_cards(opener) + noun_phrase(first, @subject)
+        end = as_cards(@verb) + noun_phrase(second, @object) + as_cards(@closer)
+        for attempt in [start + end, start + [Card.then] + end] {
+          line = Line.of(attempt) catch _ { continue }
+          if hand.missing_for(line) is none { return line }
+        }
+      }
+    }
+  }
+
+  none
+}
+
+fn noun_phrase(describer: Phrase?, noun: Noun) -> List<Card> {
+  [Card.the] + as_cards(describer) + [Card.noun(noun)]
+}
+
+fn as_cards(phrase: Phrase?) -> List<Card> {
+  if phrase is some(chosen) { [:phrase(chosen)] } else { [] }
+}
