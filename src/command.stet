@@ -10,7 +10,10 @@ const default_room = "Tavern"
 pub type Name = Text
   where 1 <= it.size <= max_name_size and it.bytes.all(byte => byte.is_letter() or byte.is_digit())
 
-pub type Command = join(player: Name, room: Name) | help | quit | blank
+pub type Command = join(player: Name, room: Name) | play(Request) | words | help | quit | blank
+
+// A command that needs a room.
+pub type Request = start | look | hand | pass
 
 // What to tell a player whose line isn't a command.
 pub data Misuse { advice: Text }
@@ -22,6 +25,11 @@ pub fn parse(line: [u8]) -> Command {
     ["join", player] => :join(parse_name(player), default_room)
     ["join", player, room] => :join(parse_name(player), parse_name(room))
     ["join", ..] => fail Misuse { advice: "Type: join NAME, or join NAME ROOM" }
+    ["start"] => :play(:start)
+    ["look"] => :play(:look)
+    ["hand"] => :play(:hand)
+    ["pass"] => :play(:pass)
+    ["words"] => :words
     ["help"] => :help
     ["quit"] => :quit
     else => fail Misuse { advice: "That isn't a command. Type help for the list." }
@@ -36,6 +44,11 @@ fn parse_name(word: Str) -> Name {
 pub const help_text = """
   Commands
     join NAME [ROOM]  sit down in a room
+      start             begin a game, for the 2 to 6 players in the room
+      pass              end your turn without a line, and get a new hand
+      look              show the village
+      hand              show your cards and your secret ending
+      words             show the cards that everyone can use
     help, quit
   """
 

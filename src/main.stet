@@ -1,4 +1,4 @@
-// couplet --listen HOST:PORT
+// couplet --listen HOST:PORT [--seed N]
 //
 // The server for The Couplet Comes True. README.md says how to play.
 
@@ -11,12 +11,13 @@ import ./talk
 
 data Options is cli.Cli {
   listen: net.Address,  // where players connect
+  seed: Int?,           // makes every room deal the same cards, for tests and demonstrations
 }
 
 // The exit code is 2 for a bad option, and 1 for any other failure.
 fn main() {
-  Options { listen: address } = cli.read<Options>("couplet")
-  with Shared = state.new() {
+  Options { listen: address, seed } = cli.read<Options>("couplet")
+  with Shared = state.new(seed) {
     has_listened = listener.serve(
       address.host,
       address.port,

@@ -6,7 +6,7 @@ import server/scenarios { checkpoint, close, send_sigterm, write_bytes }
 const welcome = "Welcome to The Couplet Comes True. Type join NAME to sit down, or help.\n"
 
 fn with_server(scenario: fn()) {
-  scenarios.run(main, settings: ["--listen", "127.0.0.1:8090"], scenario)
+  scenarios.run(main, settings: ["--listen", "127.0.0.1:8090", "--seed", "1"], scenario)
 }
 
 // Sends text on the named connection, which stays open, and returns what arrives within a second.
@@ -71,5 +71,59 @@ test "a shutdown tells the players, and doesn't wait for them" with scenarios {
     expect since.exit_codes() == [0]
     expect checkpoint().at - since.at < 1000
     expect receive("ann") == "! The server is closing.\n"
+  })
+}
+
+// Starts a game, and reads all that's been sent. With this seed, Bob opens.
+fn start_game() {
+  _ = send("ann", "join ann\n")
+  _ = send("bob", "join bob\nstart\n")
+  expect receive("ann").contains("== Round 1 of 5: Bob's turn ==")
+}
+
+test "a game needs a room and two players, and then closes the room" with scenarios {
+  with_server(() => {
+    expect send("cy", "start\n").ends_with("! Sit down first. Type: join NAME\n")
+    expect send("dee", "join dee loft\nstart\n").ends_with("! It takes two to make a couplet.\n")
+    expect send("dee", "look\n").starts_with("! No game has begun.")
+
+    start_game()
+    expect send("bob", "start\n") == "! The game has already begun.\n"
+    expect send("cy", "join cy\n").starts_with("! A game is under way in that room.")
+    expect send("ann", "pass\n") == "! It isn't your turn.\n"
+  })
+}
+
+test "a game ends after its rounds, and another can begin" with scenarios {
+  with_server(() => {
+    start_game()
+    for _ in 0..5 {
+      _ = send("bob", "pass\n")
+      _ = send("ann", "pass\n")
+    }
+
+    expect receive("bob").contains("== The last word: Bob's turn ==")
+    expect send("bob", "pass\n")
+      .ends_with("Nobody's ending came true.\nType start to play again.\n")
+    expect send("ann", "start\n").contains("The ballad begins.")
+  })
+}
+
+test "a game ends when only one player is left" with scenarios {
+  with_server(() => {
+    start_game()
+    close("bob")
+    heard = receive("ann")
+    expect heard.contains("Bob (who left)") and heard.ends_with("Type start to play again.\n")
+  })
+}
+
+test "of two who start at once, only one does" with scenarios {
+  with_server(() => {
+    names = ["ann", "bob"]
+    for name in names { _ = send(name, "join {name}\n") }
+    replies = simulate(only: [], () => tasks.map(names, name => send(name, "start\n")))
+    expect replies.all(reply => reply.count("The ballad begins.") == 1)
+    expect replies.count(reply => reply.contains("! The game has already begun.")) == 1
   })
 }

@@ -1,6 +1,9 @@
 // A room of players, and what each of them has yet to be sent. Nothing here waits or uses a port.
-import ./command { Name }
+import random { Rng }
+import ./command { Name, Request }
+import ./game { Game, min_players, rounds_for }
 import ./prose { listed }
+import ./view
 
 const max_players = 6
 const max_outbox_size = 64 << 10  // A player who falls further behind than this is disconnected.
@@ -10,24 +13,28 @@ pub data Outbox { text: Text = "", is_last: Bool = false }
 
 data Member { name: Name, outbox: Outbox = Outbox {} }
 
-pub type Room { name: Name, members: List<Member> = [] }
+pub type Room { name: Name, rng: Rng, members: List<Member> = [], game: Game? = none }
 
-// Why somebody can't join.
-pub data Barred { reason: Text }
+// Why a command was refused, in words for the player.
+pub data Refused { reason: Text }
 
-pub fn Room.new(name: Name) -> Room { Room { name } }
+pub fn Room.new(name: Name, seed: i128) -> Room { Room { name, rng: random.new(seed) } }
 
 pub fn Room.is_empty(self) -> Bool { @members.is_empty() }
 
 // ## Coming and going
 
 pub fn Room.join(edit self, name: Name) {
+  if @game is not none {
+    fail Refused { reason: "A game is under way in that room. Try another: join NAME ROOM" }
+  }
+
   if @members.any(member => member.name == name) {
-    fail Barred { reason: "Somebody in that room is already called {name}." }
+    fail Refused { reason: "Somebody in that room is already called {name}." }
   }
 
   if @members.size >= max_players {
-    fail Barred { reason: "That room is full. Try another: join NAME ROOM" }
+    fail Refused { reason: "That room is full. Try another: join NAME ROOM" }
   }
 
   @members.push(Member { name })
@@ -37,6 +44,81 @@ pub fn Room.join(edit self, name: Name) {
 pub fn Room.leave(edit self, name: Name) {
   @members.retain(member => member.name != name)
   @tell_everyone("{name} has left.")
+  edit game = @game else return
+  was_their_turn = game.is_turn_of(name)
+  game.leave(name)
+  if was_their_turn or game.is_over() { @announce_turn() }
+}
+
+// ## Playing
+
+// Carries out a player's request, or tells them why not.
+pub fn Room.handle(edit self, name: Name, request: Request) {
+  @carry_out(name, request) catch e { @tell(name, "! {e.reason}") }
+}
+
+fn Room.carry_out(edit self, name: Name, request: Request) fails Refused {
+  match request {
+    :start => @start()
+    :look => @tell(name, view.of_village(@current_game().ballad.village))
+    :hand => @tell(name, secrets_of(@current_game(), name))
+    :pass => @pass(name)
+  }
+}
+
+fn Room.current_game(self) -> edit Game fails Refused {
+  @game else fail Refused { reason: "No game has begun. Type start when everyone is here." }
+}
+
+fn secrets_of(game: Game, name: Str) -> Text {
+  player = game.player(name)
+  "{view.of_hand(player.hand)}\n{view.of_ending(player.ending, game.ballad.village)}"
+}
+
+fn Room.start(edit self) {
+  if @game is not none { fail Refused { reason: "The game has already begun." } }
+  if @members.size < min_players { fail Refused { reason: "It takes two to make a couplet." } }
+
+  names: List<Text> = @members.map(member => Text(member.name))
+  game = Game.new(names, rounds_for(names.size), @rng.next())
+  order = listed(game.players.map(player => player.name))
+  @tell_everyone("\nThe ballad begins. {order} take turns, for {game.rounds} rounds.")
+  @tell_everyone(view.of_face_up_cards())
+
+  // The opener is shown these as their turn begins.
+  for player in game.players[1..] { @tell(player.name, overview(game, player.name)) }
+  @game = game
+  @announce_turn()
+}
+
+fn overview(game: Game, name: Str) -> Text {
+  "{view.of_village(game.ballad.village)}\n{secrets_of(game, name)}"
+}
+
+fn Room.pass(edit self, name: Name) {
+  @current_game().pass(name) catch _ { fail Refused { reason: "It isn't your turn." } }
+  @tell_everyone("{name} passes.")
+  @announce_turn()
+}
+
+// Tells the room whose turn it is, or if the game is over, how it ended.
+fn Room.announce_turn(edit self) {
+  game = @game else panic("only a game has turns")
+  if game.is_over() {
+    @tell_everyone("\n{view.of_finish(game)}\nType start to play again.")
+    @game = none
+    return
+  }
+
+  name = game.current_player().name
+  stage = if game.is_last_turn() {
+    "The last word"
+  } else {
+    "Round {game.round()} of {game.rounds}"
+  }
+
+  @tell_everyone("\n== {stage}: {name}'s turn ==")
+  @tell(name, "{overview(game, name)}\nYour turn.")
 }
 
 // ## Outboxes
@@ -47,11 +129,16 @@ fn Outbox.add_line(edit self, line: Str) {
   @text.add(if @is_last { "! You fell too far behind.\n" } else { "{line}\n" })
 }
 
+fn Room.tell(edit self, name: Str, line: Str) {
+  position = @position_of(name)
+  @members[position].outbox.add_line(line)
+}
+
 fn Room.tell_everyone(edit self, line: Str) {
   for edit member in @members { member.outbox.add_line(line) }
 }
 
-fn Room.position_of(self, name: Name) -> Int {
+fn Room.position_of(self, name: Str) -> Int {
   @members.find_where(member => member.name == name) else panic("only a member acts in a room")
 }
 
@@ -65,7 +152,7 @@ pub fn Room.take_outbox(edit self, name: Name) -> Outbox {
 }
 
 test "a player who never reads is cut off, and the others aren't" {
-  var room = Room.new("Loft")
+  var room = Room.new("Loft", 1)
   room.join("Ann")
   room.join("Bob")
   for _ in 0..2000 {

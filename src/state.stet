@@ -2,7 +2,7 @@
 // rooms stay as they were and the other connections carry on.
 import shared_state { SharedState, Table, Visitor }
 import tasks
-import ./command { Name }
+import ./command { Name, Request }
 import ./room { Outbox, Room }
 
 const room_changed = tasks.Notify.new()
@@ -10,18 +10,21 @@ const room_changed = tasks.Notify.new()
 pub shared port Shared = SharedState<State>
 
 // A room goes when its last player does, so the listener's limit on connections also limits these.
-pub type State { rooms: Table<Name, Room> = Table() }
+pub type State { rooms: Table<Name, Room> = Table(), fixed_seed: Int? }
 
 fn State.visit_tables(edit self, edit visitor: Visitor) { @rooms.visit(edit visitor) }
 
-pub fn new() -> SharedState<State> { shared_state.new(State {}, State.visit_tables) }
+pub fn new(fixed_seed: Int?) -> SharedState<State> {
+  shared_state.new(State { fixed_seed }, State.visit_tables)
+}
 
 // A player's place in a room. However their connection ends, this is dropped and they leave.
 pub unique type Seat { room: Name, player: Name } cleanup leave(room, player)
 
 pub fn join(room: Name, player: Name) -> Seat {
   shared_state.change(Shared, (state, tx) => {
-    state.rooms.get_or_insert(room, Room.new(room)).join(player)
+    seed: i128 = if state.fixed_seed is some(fixed) { fixed } else { Random.bytes(8).load_le64(0) }
+    state.rooms.get_or_insert(room, Room.new(room, seed)).join(player)
     tx.wake_all(news_of(room))
   })
 
@@ -41,6 +44,13 @@ fn news_of(room: Name) -> tasks.Notify { room_changed.derive_from_text(room) }
 
 // This is woken whenever the player may have something new to be sent.
 pub fn Seat.news(self) -> tasks.Notify { news_of(@room) }
+
+pub fn Seat.request(self, request: Request) {
+  shared_state.change(Shared, (state, tx) => {
+    state.rooms.at_to_edit(@room).handle(@player, request)
+    tx.wake_all(@news())
+  })
+}
 
 pub fn Seat.has_output(self) -> Bool {
   shared_state.read(Shared, state => state.rooms.at(@room).has_output_for(@player))

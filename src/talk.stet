@@ -4,6 +4,7 @@ import tasks
 import server/listener
 import ./command { Command, help_text }
 import ./state { Seat }
+import ./view
 
 const max_line_size = 256
 const welcome = "Welcome to The Couplet Comes True. Type join NAME to sit down, or help.\n"
@@ -37,6 +38,8 @@ fn wait_for_join(edit connection: listener.Connection) -> Seat? {
           continue
         }
       }
+      :play(_) => refuse(edit connection, "Sit down first. Type: join NAME")
+      :words => connection.send("{view.of_face_up_cards()}\n")
       :help => connection.send("{help_text}\n")
       :blank => {}
       :quit => {
@@ -67,6 +70,8 @@ fn play(edit connection: listener.Connection, seat: Seat) {
 
     match understand(edit connection, line else continue) else continue {
       :join(..) => refuse(edit connection, "You've already joined.")
+      :play(request) => seat.request(request)
+      :words => connection.send("{view.of_face_up_cards()}\n")
       :help => connection.send("{help_text}\n")
       :blank => {}
       :quit => return connection.send("Farewell.\n")

@@ -1,0 +1,140 @@
+// What players read about the game. No text here ends in a newline.
+import ./ballad { Ballad, SignedLine }
+import ./cards { Action, Card, Phrase, Sound }
+import ./ending { Ending }
+import ./game { Game, Player }
+import ./hand { Hand }
+import ./prose { capitalized, listed }
+import ./village { Being, Place, Village }
+
+fn section(title: Str, rows: [Text]) -> Text {
+  title + rows.map(row => "\n  {row.trim_end()}").join("")
+}
+
+// ## The village
+
+pub fn of_village(village: Village) -> Text {
+  places = Place.all.map(place => "{place.name.pad_end(8)}{contents(village, place)}")
+  section("The village", places + marriages(village))
+}
+
+fn contents(village: Village, place: Place) -> Text {
+  beings = village.beings_at(place).map(being => with_belongings(village, being))
+  things = village.things_in(:lying(place)).map(thing => "the {thing.name}")
+  if beings.is_empty() and things.is_empty() { "-" } else { (beings + things).join(", ") }
+}
+
+fn with_belongings(village: Village, being: Being) -> Text {
+  held = village.things_in(:held(being)).map(thing => "the {thing.name}")
+  if held.is_empty() { "the {being.name}" } else { "the {being.name} (holding {listed(held)})" }
+}
+
+fn marriages(village: Village) -> List<Text> {
+  Being.all.filter_map(being => {
+    spouse = try village.spouse_of(being)
+    if Int(being) < Int(spouse) {
+      "The {being.name} is married to the {spouse.name}."
+    } else {
+      none
+    }
+  })
+}
+
+// ## Cards
+
+pub fn of_sound(sound: Sound) -> Text { "-{sound.name.upper_ascii()}" }
+
+fn marking(card: Card) -> Text { "{card.marks().size} {card.marks()}" }
+
+pub fn of_face_up_cards() -> Text {
+  nouns = cards.all_nouns().map(noun => Card.noun(noun))
+  rhymes = Sound.all.map(sound => {
+    of_sound(sound).pad_end(8) + side_by_side(nouns.filter(card => card.sound() == sound))
+  })
+
+  section(
+    "Cards for everyone (syllables, then stresses: / strong, x weak, ? either)",
+    rhymes + ["".pad_end(8) + side_by_side([:the, :then])],
+  )
+}
+
+fn side_by_side(row: [Card]) -> Text {
+  row.map(card => "{card.text().pad_end(7)}{marking(card)}".pad_end(16)).join("")
+}
+
+pub fn of_hand(hand: Hand) -> Text {
+  rows = hand.phrases.map(phrase => {
+    "{phrase.text.pad_end(18)}{marking(:phrase(phrase)).pad_end(8)}{purpose(phrase)}"
+  })
+
+  section("Your hand", rows)
+}
+
+fn purpose(phrase: Phrase) -> Text {
+  match phrase.role {
+    :verb(action) => of_action(action)
+    :opener => "starts a line"
+    :describer => "goes before a name"
+    :closer(sound) => "ends a line, rhyming in {of_sound(sound)}"
+  }
+}
+
+pub table of_action(action: Action) -> Str {
+  :go     => "someone goes to a place"
+  :fall   => "someone (or a thing) lands in a place, dropping all"
+  :seek   => "someone goes to where someone or something is"
+  :summon => "someone brings someone else to them"
+  :grab   => "someone takes a thing that's in the same place"
+  :drop   => "someone puts down a thing that they hold"
+  :wed    => "someone marries someone who's in the same place"
+  :jilt   => "someone ends their marriage to someone"
+}
+
+// ## Endings
+
+pub fn of_ending(ending: Ending, village: Village) -> Text {
+  section("Your secret ending", [
+    "{tick(ending.has_arrived(village))} {arrival(ending)}",
+    "{tick(ending.has_fortune(village))} {fortune(ending)}",
+  ])
+}
+
+fn tick(is_true: Bool) -> Str {
+  if is_true { "[x]" } else { "[ ]" }
+}
+
+fn arrival(ending: Ending) -> Text {
+  preposition = if ending.destination is :green { "on" } else { "in" }
+  "the {ending.traveler.name} is {preposition} the {ending.destination.name}"
+}
+
+fn fortune(ending: Ending) -> Text {
+  match ending.fortune {
+    :owns(being, thing) => "the {being.name} holds the {thing.name}"
+    :married(a, b) => "the {a.name} is married to the {b.name}"
+  }
+}
+
+// ## The finished game
+
+pub fn of_finish(game: Game) -> Text {
+  village = game.ballad.village
+  winners = game.winners().map(player => player.name)
+  verdict = match winners.size {
+    0 => "Nobody's ending came true."
+    1 => "{winners[0]} wins!"
+    else => "{listed(winners)} win!"
+  }
+
+  endings = section("The secret endings", game.players.flat_map(each => revealed(each, village)))
+  ["The ballad is finished.", of_village(village), endings, verdict].join("\n\n")
+}
+
+fn revealed(player: Player, village: Village) -> List<Text> {
+  ending = player.ending
+  [
+    if player.has_left { "{player.name} (who left)" } else { player.name },
+    "  {tick(ending.has_arrived(village))} {arrival(ending)}",
+    "  {tick(ending.has_fortune(village))} {fortune(ending)}",
+  ]
+}
