@@ -1,5 +1,8 @@
 // Reads what a player types.
 
+import ./advice
+import ./cards
+import ./line { Line }
 import ./prose { capitalized }
 
 const max_name_size = 16
@@ -10,7 +13,14 @@ const default_room = "Tavern"
 pub type Name = Text
   where 1 <= it.size <= max_name_size and it.bytes.all(byte => byte.is_letter() or byte.is_digit())
 
-pub type Command = join(player: Name, room: Name) | play(Request) | words | help | quit | blank
+pub type Command =
+  | join(player: Name, room: Name)
+  | play(Request)
+  | scan(Line)
+  | words
+  | help
+  | quit
+  | blank
 
 // A command that needs a room.
 pub type Request = start | look | hand | pass
@@ -18,9 +28,10 @@ pub type Request = start | look | hand | pass
 // What to tell a player whose line isn't a command.
 pub data Misuse { advice: Text }
 
-pub fn parse(line: [u8]) -> Command {
-  text = line.utf8_lossy().lower_ascii()
-  match text.words().list() {
+pub fn parse(typed: [u8]) -> Command {
+  text = typed.utf8_lossy().lower_ascii()
+  words = text.words().list()
+  match words {
     [] => :blank
     ["join", player] => :join(parse_name(player), default_room)
     ["join", player, room] => :join(parse_name(player), parse_name(room))
@@ -29,6 +40,7 @@ pub fn parse(line: [u8]) -> Command {
     ["look"] => :play(:look)
     ["hand"] => :play(:hand)
     ["pass"] => :play(:pass)
+    ["scan", ..] => :scan(parse_line(words[1..]))
     ["words"] => :words
     ["help"] => :help
     ["quit"] => :quit
@@ -41,11 +53,20 @@ fn parse_name(word: Str) -> Name {
     else fail Misuse { advice: "A name is 1 to {max_name_size} letters (a to z) or digits." }
 }
 
+fn parse_line(words: [Str]) -> Line {
+  spelled = cards.spell(words.join(" ")) catch e {
+    fail Misuse { advice: advice.on_unknown_word(e.word) }
+  }
+
+  Line.of(spelled) catch flaw { fail Misuse { advice: advice.on_flaw(flaw) } }
+}
+
 pub const help_text = """
   Commands
     join NAME [ROOM]  sit down in a room
       start             begin a game, for the 2 to 6 players in the room
       pass              end your turn without a line, and get a new hand
+      scan LINE         check a line's meter, without playing it
       look              show the village
       hand              show your cards and your secret ending
       words             show the cards that everyone can use

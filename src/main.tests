@@ -127,3 +127,30 @@ test "of two who start at once, only one does" with scenarios {
     expect replies.count(reply => reply.contains("! The game has already begun.")) == 1
   })
 }
+
+test "scan shows where a line goes wrong" with scenarios {
+  with_server(() => {
+    _ = receive("ann")
+    expect send("ann", "scan The miller's goat fell in the moat.\n") == """
+      That scans.
+                the  miller's  goat  fell in  the  moat
+          cards x    /x        /     ??       x    /
+          meter x    /x        /     x/       x    /
+
+      """
+    expect send("ann", "scan the goat fell in the moat\n") == """
+      ! That has 6 syllables, and a line needs 8.
+                the  goat  fell in  the  moat
+          cards x    /     ??       x    /
+          meter x    /     x/       x    /     x/
+
+      """
+    expect send("ann", "scan the goat stole the golden tureen\n")
+      .starts_with("! That stumbles at syllable 3, which has to be weak.\n")
+    expect send("ann", "scan the goat the moat\n").starts_with("! That isn't a sentence.")
+    expect send("ann", "scan the moat ran to the goat\n")
+      == "! That makes no sense. With \"ran to\", someone goes to a place.\n"
+    expect send("ann", "scan the stoat\n").starts_with("! No card fits at \"stoat\".")
+    expect send("ann", "scan the \u{1b}[2J\n").starts_with("! No card fits at that.")
+  })
+}

@@ -2,6 +2,7 @@
 import net
 import tasks
 import server/listener
+import ./advice
 import ./command { Command, help_text }
 import ./state { Seat }
 import ./view
@@ -39,6 +40,7 @@ fn wait_for_join(edit connection: listener.Connection) -> Seat? {
         }
       }
       :play(_) => refuse(edit connection, "Sit down first. Type: join NAME")
+      :scan(scanned) => connection.send("That scans.\n{advice.scansion(scanned.cards)}\n")
       :words => connection.send("{view.of_face_up_cards()}\n")
       :help => connection.send("{help_text}\n")
       :blank => {}
@@ -71,6 +73,7 @@ fn play(edit connection: listener.Connection, seat: Seat) {
     match understand(edit connection, line else continue) else continue {
       :join(..) => refuse(edit connection, "You've already joined.")
       :play(request) => seat.request(request)
+      :scan(scanned) => connection.send("That scans.\n{advice.scansion(scanned.cards)}\n")
       :words => connection.send("{view.of_face_up_cards()}\n")
       :help => connection.send("{help_text}\n")
       :blank => {}
