@@ -44,3 +44,41 @@ pub fn scansion(cards: [Card]) -> Text {
   beats.add(beats_left)
   "{words.trim_end()}\n{stresses.trim_end()}\n{beats.trim_end()}"
 }
+
+pub fn on_refusal(refusal: Refusal) -> Text {
+  match refusal {
+    :not_your_turn => "It isn't your turn."
+    :not_in_hand(phrase) => "You have no \"{phrase.text}\" card to play there."
+    :cannot_happen(obstacle) => "That can't happen: {on_obstacle(obstacle)}."
+    :too_late_to_offer => "Nobody is left to answer a new line. Answer one, or pass."
+    :already_answered => "You've answered a line this turn. Say one of your own, or pass."
+    :no_such_line(number) => "No line {number} is waiting. Type lines to see those that are."
+    :mismatch(mismatch) => on_mismatch(mismatch)
+  }
+}
+
+fn on_mismatch(mismatch: Mismatch) -> Text {
+  match mismatch {
+    :own_line => "That line is your own. Somebody else has to answer it."
+    :same_word(word) => "A word doesn't rhyme with itself, and both lines end in \"{word}\"."
+    :no_rhyme(first, second) => "\"{second}\" doesn't rhyme with \"{first}\"."
+    :first_cannot_happen(obstacle) => "The first line can't happen now: {on_obstacle(obstacle)}."
+    :second_cannot_happen(obstacle) => {
+      "Your line can't happen, because after the first line {on_obstacle(obstacle)}."
+    }
+  }
+}
+
+fn on_obstacle(obstacle: Obstacle) -> Text {
+  match obstacle {
+    :already_there(being, place) => "the {being.name} is already at the {place.name}"
+    :already_lying(thing, place) => "the {thing.name} already lies at the {place.name}"
+    :oneself(being) => "the {being.name} needs somebody else for that"
+    :apart(a, b) => "the {a.name} and the {b.name} aren't in the same place"
+    :out_of_reach(being, thing) => "the {being.name} isn't where the {thing.name} is"
+    :already_held(being, thing) => "the {being.name} already holds the {thing.name}"
+    :not_held(being, thing) => "the {being.name} doesn't hold the {thing.name}"
+    :already_wed(being) => "the {being.name} is already married"
+    :not_wed(a, b) => "the {a.name} isn't married to the {b.name}"
+  }
+}

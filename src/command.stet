@@ -23,7 +23,15 @@ pub type Command =
   | blank
 
 // A command that needs a room.
-pub type Request = start | look | hand | pass
+pub type Request =
+  | start
+  | say(Line)
+  | answer(number: Int, line: Line)
+  | pass
+  | look
+  | hand
+  | lines
+  | ballad
 
 // What to tell a player whose line isn't a command.
 pub data Misuse { advice: Text }
@@ -37,6 +45,13 @@ pub fn parse(typed: [u8]) -> Command {
     ["join", player, room] => :join(parse_name(player), parse_name(room))
     ["join", ..] => fail Misuse { advice: "Type: join NAME, or join NAME ROOM" }
     ["start"] => :play(:start)
+    ["say", ..] => :play(:say(parse_line(words[1..])))
+    ["answer", number, ..] if number.trim_suffix(".").to_int() is some(n) => {
+      :play(:answer(n, parse_line(words[2..])))
+    }
+    ["answer", ..] => fail Misuse { advice: "Type: answer NUMBER LINE" }
+    ["lines"] => :play(:lines)
+    ["ballad"] => :play(:ballad)
     ["look"] => :play(:look)
     ["hand"] => :play(:hand)
     ["pass"] => :play(:pass)
@@ -62,19 +77,34 @@ fn parse_line(words: [Str]) -> Line {
 }
 
 pub const help_text = """
+  How to play
+    Make your secret ending true by the time the ballad is finished. A line about
+    the village waits until another player answers it in rhyme. Then both lines
+    happen, in order, or if either can't, neither does.
+    In your turn you may answer one line. Then say a line of your own, or pass.
+    A line has eight syllables, going da-DUM four times, and is made of cards:
+      {advice.line_shape}
+      say the miller's goat fell in the moat
+      answer 1 and then the goat picked up the coat
   Commands
-    join NAME [ROOM]  sit down in a room
-      start             begin a game, for the 2 to 6 players in the room
-      pass              end your turn without a line, and get a new hand
-      scan LINE         check a line's meter, without playing it
-      look              show the village
-      hand              show your cards and your secret ending
-      words             show the cards that everyone can use
+    join NAME [ROOM]    sit down in a room
+    start               begin a game, for the 2 to 6 players in the room
+    answer NUMBER LINE  complete a couplet with a waiting line
+    say LINE            leave a line waiting, and end your turn
+    pass                end your turn without a line, and get a new hand
+    scan LINE           check a line's meter, without playing it
+    look                show the village
+    hand                show your cards and your secret ending
+    words               show the cards that everyone can use
+    lines               show the lines that are waiting
+    ballad              show the ballad so far
     help, quit
   """
 
 expect parse("JOIN aNN") == :join("Ann", "Tavern")
 expect parse("  join ann  loft ") == :join("Ann", "Loft")
+expect parse("answer 2. the miller's goat fell in the moat") is :play(:answer(2, _))
+expect parse("answer the miller's goat fell in the moat") fails Misuse { .. }
 expect parse("join") fails Misuse { .. }
 expect parse("join ann:") fails Misuse { .. }
 expect parse("join élan") fails Misuse { .. }

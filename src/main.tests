@@ -154,3 +154,100 @@ test "scan shows where a line goes wrong" with scenarios {
     expect send("ann", "scan the \u{1b}[2J\n").starts_with("! No card fits at that.")
   })
 }
+
+// With this seed, Bob wants the queen in the glade, and the snail married to the king.
+test "two players sing a ballad, and it's read back with its winner" with scenarios {
+  with_server(() => {
+    start_game()
+    _ = send("bob", "say the queen then tumbled in the glade\n")
+    expect receive("ann").contains("  1.  -AID  The queen then tumbled in the glade ")
+    _ = send("ann", "answer 1 the queen then stole the muddy spade\n")
+    _ = send("ann", "say the goat went marching to the spring\n")
+    _ = send("bob", "answer 2 one day the snail pursued the king\n")
+    _ = send("bob", "say the haunted snail espoused the king\n")
+    _ = send("ann", "answer 3 the haunted coat fell in the spring\n")
+    for _ in 0..4 {
+      _ = send("ann", "pass\n")
+      _ = send("bob", "pass\n")
+    }
+
+    (_, finish) = receive("ann").cut_text("The ballad is finished.\n\n")
+    expect finish == """
+        ~ The Ballad of the King and the Queen ~
+
+        The queen then tumbled in the glade,            Bob
+        The queen then stole the muddy spade.           Ann
+
+        The goat went marching to the spring,           Ann
+        One day the snail pursued the king.             Bob
+
+        The haunted snail espoused the king,            Bob
+        The haunted coat fell in the spring.            Ann
+
+      The village
+        moat    the ring
+        spring  the goat, the coat, the ale
+        green   the king, the snail, the quill
+        glade   the miller, the queen (holding the spade)
+        jail    the maid, the tureen
+        mill    -
+        The king is married to the snail.
+
+      The secret endings
+        Bob
+          [x] the queen is in the glade
+          [x] the snail is married to the king
+        Ann
+          [x] the goat is in the spring
+          [ ] the maid holds the coat
+
+      Bob wins!
+      Type start to play again.
+
+      """
+  })
+}
+
+test "a refused answer is explained, changes nothing, and isn't heard by others" with scenarios {
+  with_server(() => {
+    start_game()
+    _ = send("bob", "say the queen then tumbled in the glade\n")
+    _ = receive("ann")
+    everything = "look\nhand\nlines\nballad\n"
+    before = send("ann", everything)
+
+    expect send("ann", "answer 1 that night the goat fell in the glade\n")
+      == "! A word doesn't rhyme with itself, and both lines end in \"glade\".\n"
+    expect send("ann", "answer 1 that night the goat fell in the spring\n")
+      == "! \"spring\" doesn't rhyme with \"glade\".\n"
+    expect send("ann", "answer 1 the maid then stole the muddy spade\n")
+      == "! Your line can't happen, because after the first line the maid isn't where the spade is.\n"
+    expect send("ann", "answer 1 the queen then stole the golden spade\n")
+      == "! You have no \"golden\" card to play there.\n"
+    expect send("ann", "answer -7 the queen then stole the muddy spade\n")
+      .starts_with("! No line -7 is waiting.")
+    expect send("ann", "say the queen then stole the muddy spade\n")
+      == "! That can't happen: the queen isn't where the spade is.\n"
+
+    expect send("ann", everything) == before
+    expect receive("bob") == ""
+  })
+}
+
+test "an answer that races with its player's rival leaving is sung whole or not at all"
+    with scenarios {
+  with_server(() => {
+    start_game()
+    _ = send("bob", "say the queen then tumbled in the glade\n")
+    _ = receive("ann")
+    moves = [("ann", "answer 1 the queen then stole the muddy spade\n"), ("bob", "quit\n")]
+    replies = simulate(only: [], () => tasks.map(moves, ((name, text)) => send(name, text)))
+    (_, finish) = replies[0].cut_text("The ballad is finished.")
+    heard = finish else panic("the game didn't end")
+    if heard.contains("The ballad has no couplets.") {
+      expect heard.contains("moat    the queen, the ring\n")
+    } else {
+      expect heard.contains("glade   the miller, the queen (holding the spade)\n")
+    }
+  })
+}

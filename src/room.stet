@@ -1,7 +1,9 @@
 // A room of players, and what each of them has yet to be sent. Nothing here waits or uses a port.
 import random { Rng }
+import ./advice
 import ./command { Name, Request }
-import ./game { Game, min_players, rounds_for }
+import ./game { Game, Refusal, min_players, rounds_for }
+import ./line { Line }
 import ./prose { listed }
 import ./view
 
@@ -54,15 +56,26 @@ pub fn Room.leave(edit self, name: Name) {
 
 // Carries out a player's request, or tells them why not.
 pub fn Room.handle(edit self, name: Name, request: Request) {
-  @carry_out(name, request) catch e { @tell(name, "! {e.reason}") }
+  @carry_out(name, request) catch e {
+    reason = match e {
+      Refused(refused) => refused.reason
+      Refusal(refusal) => advice.on_refusal(refusal)
+    }
+
+    @tell(name, "! {reason}")
+  }
 }
 
-fn Room.carry_out(edit self, name: Name, request: Request) fails Refused {
+fn Room.carry_out(edit self, name: Name, request: Request) {
   match request {
     :start => @start()
+    :say(line) => @say(name, line)
+    :answer(number, line) => @answer(name, number, line)
+    :pass => @pass(name)
     :look => @tell(name, view.of_village(@current_game().ballad.village))
     :hand => @tell(name, secrets_of(@current_game(), name))
-    :pass => @pass(name)
+    :lines => @tell(name, view.of_waiting_lines(@current_game()))
+    :ballad => @tell(name, view.of_ballad(@current_game().ballad))
   }
 }
 
@@ -95,8 +108,25 @@ fn overview(game: Game, name: Str) -> Text {
   "{view.of_village(game.ballad.village)}\n{secrets_of(game, name)}"
 }
 
+fn Room.say(edit self, name: Name, line: Line) {
+  number = @current_game().offer(name, line)
+  @tell_everyone("{name} says line {number}: {line.text()}...")
+  @announce_turn()
+}
+
+fn Room.answer(edit self, name: Name, number: Int, line: Line) {
+  @current_game().answer(name, number, line)
+  game = @current_game()
+  couplet = game.ballad.couplets.last() else panic("an answer adds a couplet")
+  @tell_everyone("{name} answers line {number}, and it comes true:\n{view.of_couplet(couplet)}")
+  if game.is_over() { return @announce_turn() }
+
+  @tell_everyone(view.of_village(game.ballad.village))
+  @tell(name, "{secrets_of(game, name)}\nNow say a line of your own, or pass.")
+}
+
 fn Room.pass(edit self, name: Name) {
-  @current_game().pass(name) catch _ { fail Refused { reason: "It isn't your turn." } }
+  @current_game().pass(name)
   @tell_everyone("{name} passes.")
   @announce_turn()
 }
@@ -118,7 +148,17 @@ fn Room.announce_turn(edit self) {
   }
 
   @tell_everyone("\n== {stage}: {name}'s turn ==")
-  @tell(name, "{overview(game, name)}\nYour turn.")
+  @tell(name, "{overview(game, name)}\n{view.of_waiting_lines(game)}\n{prompt(game)}")
+}
+
+fn prompt(game: Game) -> Str {
+  if game.is_last_turn() {
+    "Your turn. Finish the ballad with answer NUMBER LINE, or pass."
+  } else if game.waiting.all(each => each.signed.author == game.current_player().name) {
+    "Your turn. Type say LINE, or pass."
+  } else {
+    "Your turn. You may answer NUMBER LINE first. Then say LINE, or pass."
+  }
 }
 
 // ## Outboxes

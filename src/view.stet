@@ -1,5 +1,5 @@
 // What players read about the game. No text here ends in a newline.
-import ./ballad { Ballad, SignedLine }
+import ./ballad { Ballad, Couplet, SignedLine }
 import ./cards { Action, Card, Phrase, Sound }
 import ./ending { Ending }
 import ./game { Game, Player }
@@ -90,6 +90,42 @@ pub table of_action(action: Action) -> Str {
   :jilt   => "someone ends their marriage to someone"
 }
 
+// ## Verse
+
+fn of_signed(signed: SignedLine, punctuation: Str) -> Text {
+  "{(signed.line.text() + punctuation).pad_end(48)}{signed.author}"
+}
+
+pub fn of_waiting_lines(game: Game) -> Text {
+  if game.waiting.is_empty() { return "No line is waiting for an answer." }
+  rows = game.waiting.map(each => {
+    line = each.signed.line
+    sound = line.last_card().sound() else panic("a line ends in a name or a closer")
+    is_possible = game.ballad.village.obstacle_to(line.event) is none
+    number = "{each.number}."
+    note = if is_possible { "" } else { " (can't happen now)" }
+    "{number.pad_end(4)}{of_sound(sound)}  {of_signed(each.signed, "")}{note}"
+  })
+
+  section("Lines waiting for an answer", rows)
+}
+
+pub fn of_couplet(couplet: Couplet) -> Text {
+  "  {of_signed(couplet.first, ",")}\n  {of_signed(couplet.second, ".")}"
+}
+
+pub fn of_ballad(ballad: Ballad) -> Text {
+  if ballad.couplets.is_empty() { return "The ballad has no couplets." }
+  (["  ~ {title(ballad)} ~"] + ballad.couplets.map(couplet => of_couplet(couplet))).join("\n\n")
+}
+
+// A ballad is named for the two that it mentions most.
+fn title(ballad: Ballad) -> Text {
+  sung = ballad.couplets.flat_map(each => each.first.line.cards + each.second.line.cards)
+  names = cards.all_nouns().sorted_by(noun => -sung.count(card => card == :noun(noun)))
+  "The Ballad of the {capitalized(names[0].text())} and the {capitalized(names[1].text())}"
+}
+
 // ## Endings
 
 pub fn of_ending(ending: Ending, village: Village) -> Text {
@@ -127,7 +163,9 @@ pub fn of_finish(game: Game) -> Text {
   }
 
   endings = section("The secret endings", game.players.flat_map(each => revealed(each, village)))
-  ["The ballad is finished.", of_village(village), endings, verdict].join("\n\n")
+  ["The ballad is finished.", of_ballad(game.ballad), of_village(village), endings, verdict].join(
+    "\n\n"
+  )
 }
 
 fn revealed(player: Player, village: Village) -> List<Text> {
