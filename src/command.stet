@@ -28,6 +28,7 @@ pub type Request =
   | say(Line)
   | answer(number: Int, line: Line)
   | pass
+  | hint
   | look
   | hand
   | lines
@@ -52,6 +53,7 @@ pub fn parse(typed: [u8]) -> Command {
     ["answer", ..] => fail Misuse { advice: "Type: answer NUMBER LINE" }
     ["lines"] => :play(:lines)
     ["ballad"] => :play(:ballad)
+    ["hint"] => :play(:hint)
     ["look"] => :play(:look)
     ["hand"] => :play(:hand)
     ["pass"] => :play(:pass)
@@ -93,6 +95,7 @@ pub const help_text = """
     say LINE            leave a line waiting, and end your turn
     pass                end your turn without a line, and get a new hand
     scan LINE           check a line's meter, without playing it
+    hint                suggest a line that your cards allow
     look                show the village
     hand                show your cards and your secret ending
     words               show the cards that everyone can use

@@ -132,6 +132,11 @@ pub fn Game.offer(edit self, name: Str, line: Line) -> Int fails Refusal {
   @lines_offered
 }
 
+// Nobody answers their own line.
+pub fn Game.lines_open_to(self, name: Str) -> List<WaitingLine> {
+  @waiting.filter(each => each.signed.author != name)
+}
+
 fn Game.waiting_line(self, number: Int) -> SignedLine? {
   @waiting.first_where(each => each.number == number)?.signed
 }

@@ -5,15 +5,12 @@ fn new_game(players: Int, rounds: Size, seed: Int) -> Game {
   Game.new(List.filled_by(players, i => "P{i}"), rounds, seed)
 }
 
-fn lines_of_others(game: Game) -> List<WaitingLine> {
-  game.waiting.filter(each => each.signed.author != game.current_player().name)
-}
-
 test "the game accepts every hint, and a new hand always has a line to offer" (seed: Int) {
   var game = new_game(3, 3, seed), rng = random.new(seed)
   while not game.is_over() {
     name = game.current_player().name
-    hint = answer_to(lines_of_others(game), game.player(name).hand, game.ballad.village, edit rng)
+    hint =
+      answer_to(game.lines_open_to(name), game.player(name).hand, game.ballad.village, edit rng)
     if hint is some((number, line)) { game.answer(name, number, line) }
     if game.is_over() or game.is_last_turn() { break }
 
@@ -42,7 +39,7 @@ fn answer_greedily(edit game: Game, edit rng: Rng) {
   village = game.ballad.village
   var best: (Int, Line)? = none, to_beat = progress(player.ending, village) - 1
   sketches = shuffled_sketches(player.hand, edit rng)
-  for waiting in lines_of_others(game) {
+  for waiting in game.lines_open_to(player.name) {
     midway = village.after(waiting.signed.line.event) else continue
     for sketch in sketches {
       gain = progress(player.ending, midway.after(sketch.event) else continue)

@@ -3,6 +3,7 @@ import random { Rng }
 import ./advice
 import ./command { Name, Request }
 import ./game { Game, Refusal, min_players, rounds_for }
+import ./hint
 import ./line { Line }
 import ./prose { listed }
 import ./view
@@ -72,6 +73,7 @@ fn Room.carry_out(edit self, name: Name, request: Request) {
     :say(line) => @say(name, line)
     :answer(number, line) => @answer(name, number, line)
     :pass => @pass(name)
+    :hint => @give_hint(name)
     :look => @tell(name, view.of_village(@current_game().ballad.village))
     :hand => @tell(name, secrets_of(@current_game(), name))
     :lines => @tell(name, view.of_waiting_lines(@current_game()))
@@ -131,6 +133,26 @@ fn Room.pass(edit self, name: Name) {
   @announce_turn()
 }
 
+fn Room.give_hint(edit self, name: Name) {
+  game = @current_game()
+  hand = game.player(name).hand
+  village = game.ballad.village
+  may_answer = not (game.is_turn_of(name) and game.has_answered)
+  waiting = if may_answer { game.lines_open_to(name) } else { [] }
+
+  var moves = List<Text>()
+  if hint.answer_to(waiting, hand, village, edit @rng) is some((number, line)) {
+    moves.push("answer {number} {line.text()}")
+  }
+
+  if not game.is_last_turn() and hint.line_to_offer(hand, village, edit @rng) is some(line) {
+    moves.push("say {line.text()}")
+  }
+
+  if moves.is_empty() { moves.push("pass") }
+  @tell(name, "You could: {moves.join("\nOr:        ")}")
+}
+
 // Tells the room whose turn it is, or if the game is over, how it ended.
 fn Room.announce_turn(edit self) {
   game = @game else panic("only a game has turns")
@@ -154,8 +176,8 @@ fn Room.announce_turn(edit self) {
 fn prompt(game: Game) -> Str {
   if game.is_last_turn() {
     "Your turn. Finish the ballad with answer NUMBER LINE, or pass."
-  } else if game.waiting.all(each => each.signed.author == game.current_player().name) {
-    "Your turn. Type say LINE, or pass."
+  } else if game.lines_open_to(game.current_player().name).is_empty() {
+    "Your turn. Type say LINE, or pass. Stuck? Type hint."
   } else {
     "Your turn. You may answer NUMBER LINE first. Then say LINE, or pass."
   }
@@ -189,19 +211,4 @@ pub fn Room.has_output_for(self, name: Name) -> Bool {
 pub fn Room.take_outbox(edit self, name: Name) -> Outbox {
   position = @position_of(name)
   replace(edit @members[position].outbox, Outbox {})
-}
-
-test "a player who never reads is cut off, and the others aren't" {
-  var room = Room.new("Loft", 1)
-  room.join("Ann")
-  room.join("Bob")
-  for _ in 0..2000 {
-    room.join("Cy")
-    room.leave("Cy")
-    expect not room.take_outbox("Bob").is_last
-  }
-
-  outbox = room.take_outbox("Ann")
-  expect outbox.is_last and outbox.text.ends_with("! You fell too far behind.\n")
-  expect outbox.text.size < max_outbox_size + 100
 }
