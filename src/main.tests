@@ -1,7 +1,7 @@
 // These tests run the real main on a simulated network and clock, so a wait takes no time and a
 // race can be repeated.
 import tasks
-import server/scenarios { checkpoint, close, send_sigterm, write_bytes }
+import server/scenarios { checkpoint, close, send_sigterm, wait, write_bytes }
 
 const welcome = "Welcome to The Couplet Comes True. Type join NAME to sit down, or help.\n"
 
@@ -249,5 +249,46 @@ test "an answer that races with its player's rival leaving is sung whole or not 
     } else {
       expect heard.contains("glade   the miller, the queen (holding the spade)\n")
     }
+  })
+}
+
+test "a slow player is warned and then passed, however much they look around" with scenarios {
+  with_server(() => {
+    start_game()
+    wait(140s)
+    _ = send("bob", "look\nhint\nsay the goat fell in the moat at will\n")
+    wait(15s)
+    expect receive("bob") == "You have 30s left.\n"
+    expect receive("ann") == ""
+    wait(26s)
+    expect receive("ann").starts_with("Bob is out of time.\nBob passes.\n\n== Round 1 of 5: Ann's")
+  })
+}
+
+test "an answer starts the clock again" with scenarios {
+  with_server(() => {
+    start_game()
+    _ = send("bob", "say the queen then tumbled in the glade\n")
+    wait(170s)
+    _ = send("ann", "answer 1 the queen then stole the muddy spade\n")
+    wait(170s)
+    expect send("ann", "say the goat went marching to the spring\n").contains("Ann says line 2")
+  })
+}
+
+test "a game that everyone ignores still ends, and its players keep their seats" with scenarios {
+  with_server(() => {
+    start_game()
+    wait(2h)
+    heard = receive("ann")
+    expect heard.count("is out of time.") == 11 and heard.ends_with("Type start to play again.\n")
+  })
+}
+
+test "a client that never joins is let go" with scenarios {
+  with_server(() => {
+    _ = receive("ann")
+    wait(11m)
+    expect receive("ann") == "! You've been quiet too long. Farewell.\n"
   })
 }

@@ -9,6 +9,7 @@ import ./prose { listed }
 import ./view
 
 const max_players = 6
+const warning_time = 30s
 const max_outbox_size = 64 << 10  // A player who falls further behind than this is disconnected.
 
 // If `is_last` is set, the player's connection ends after this text.
@@ -16,12 +17,25 @@ pub data Outbox { text: Text = "", is_last: Bool = false }
 
 data Member { name: Name, outbox: Outbox = Outbox {} }
 
-pub type Room { name: Name, rng: Rng, members: List<Member> = [], game: Game? = none }
+// Times the player whose turn it is, and starts again whenever the game moves on.
+data TurnClock { stage: Stage, ends: MonotonicTime, needs_warning: Bool }
+data Stage { turn: Int, has_answered: Bool }
+
+pub type Room {
+  name: Name,
+  rng: Rng,
+  turn_time: Duration,
+  members: List<Member> = [],
+  game: Game? = none,
+  clock: TurnClock? = none,
+}
 
 // Why a command was refused, in words for the player.
 pub data Refused { reason: Text }
 
-pub fn Room.new(name: Name, seed: i128) -> Room { Room { name, rng: random.new(seed) } }
+pub fn Room.new(name: Name, seed: i128, turn_time: Duration) -> Room {
+  Room { name, rng: random.new(seed), turn_time }
+}
 
 pub fn Room.is_empty(self) -> Bool { @members.is_empty() }
 
@@ -44,19 +58,20 @@ pub fn Room.join(edit self, name: Name) {
   @tell_everyone("{name} has joined {@name}. Here now: {listed(@members.map(each => each.name))}.")
 }
 
-pub fn Room.leave(edit self, name: Name) {
+pub fn Room.leave(edit self, name: Name, now: MonotonicTime) {
   @members.retain(member => member.name != name)
   @tell_everyone("{name} has left.")
   edit game = @game else return
   was_their_turn = game.is_turn_of(name)
   game.leave(name)
   if was_their_turn or game.is_over() { @announce_turn() }
+  @wind_clock(now)
 }
 
 // ## Playing
 
 // Carries out a player's request, or tells them why not.
-pub fn Room.handle(edit self, name: Name, request: Request) {
+pub fn Room.handle(edit self, name: Name, request: Request, now: MonotonicTime) {
   @carry_out(name, request) catch e {
     reason = match e {
       Refused(refused) => refused.reason
@@ -65,6 +80,8 @@ pub fn Room.handle(edit self, name: Name, request: Request) {
 
     @tell(name, "! {reason}")
   }
+
+  @wind_clock(now)
 }
 
 fn Room.carry_out(edit self, name: Name, request: Request) {
@@ -98,6 +115,7 @@ fn Room.start(edit self) {
   game = Game.new(names, rounds_for(names.size), @rng.next())
   order = listed(game.players.map(player => player.name))
   @tell_everyone("\nThe ballad begins. {order} take turns, for {game.rounds} rounds.")
+  @tell_everyone("Each move has {@turn_time}. Type help for the rules.")
   @tell_everyone(view.of_face_up_cards())
 
   // The opener is shown these as their turn begins.
@@ -180,6 +198,38 @@ fn prompt(game: Game) -> Str {
     "Your turn. Type say LINE, or pass. Stuck? Type hint."
   } else {
     "Your turn. You may answer NUMBER LINE first. Then say LINE, or pass."
+  }
+}
+
+// ## The turn clock
+
+fn Room.wind_clock(edit self, now: MonotonicTime) {
+  stage = @game.map(game => Stage { turn: game.turn, has_answered: game.has_answered })
+  if stage == @clock?.stage { return }
+  @clock = stage.map(current => TurnClock {
+    stage: current,
+    ends: now + @turn_time,
+    needs_warning: @turn_time > warning_time,
+  })
+}
+
+// Whether `tick` has anything to do.
+pub fn Room.is_due(self, now: MonotonicTime) -> Bool {
+  clock = @clock else return false
+  now >= clock.ends or (clock.needs_warning and clock.ends - now <= warning_time)
+}
+
+// Warns a player whose time is nearly up, or passes for one whose time is.
+pub fn Room.tick(edit self, now: MonotonicTime) {
+  if not @is_due(now) { return }
+  name: Name = (@game else panic("the clock only runs in a game")).current_player().name
+  edit clock = @clock else panic("a room that's due has a clock")
+  if now < clock.ends {
+    clock.needs_warning = false
+    @tell(name, "You have {warning_time} left.")
+  } else {
+    @tell_everyone("{name} is out of time.")
+    @handle(name, :pass, now)
   }
 }
 

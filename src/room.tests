@@ -2,12 +2,12 @@ import ./command
 import ./prose
 
 test "a player who never reads is cut off, and the others aren't" {
-  var room = Room.new("Loft", 1)
+  var room = Room.new("Loft", 1, 3m)
   room.join("Ann")
   room.join("Bob")
   for _ in 0..2000 {
     room.join("Cy")
-    room.leave("Cy")
+    room.leave("Cy", Clock.monotonic())
     expect not room.take_outbox("Bob").is_last
   }
 
@@ -19,7 +19,7 @@ test "a player who never reads is cut off, and the others aren't" {
 // Types a line, and returns all that the player has been sent since they last read.
 fn Room.type_in(edit self, name: Name, typed: Str) -> Text {
   :play(request) = command.parse(typed) else panic("{typed} isn't a request")
-  @handle(name, request)
+  @handle(name, request, Clock.monotonic())
   @take_outbox(name).text
 }
 
@@ -29,9 +29,9 @@ fn Room.first_hint(edit self, name: Name) -> Text {
 }
 
 fn started_room(seed: Int) -> Room {
-  var room = Room.new("Loft", seed)
+  var room = Room.new("Loft", seed, 3m)
   for who in Who.all { room.join(who.called()) }
-  room.handle("Ann", :start)
+  room.handle("Ann", :start, Clock.monotonic())
   room
 }
 
@@ -70,13 +70,13 @@ test "until the end, nobody hears a hand or an ending but their own" (
     match step {
       :follow_hint => {
         :play(request) = command.parse(room.first_hint(name)) else panic("a hint isn't a request")
-        room.handle(name, request)
+        room.handle(name, request, Clock.monotonic())
       }
-      :pass => room.handle(name, :pass)
-      :hand => room.handle(name, :hand)
-      :lines => room.handle(name, :lines)
-      :ballad => room.handle(name, :ballad)
-      :leave => room.leave(name)
+      :pass => room.handle(name, :pass, Clock.monotonic())
+      :hand => room.handle(name, :hand, Clock.monotonic())
+      :lines => room.handle(name, :lines, Clock.monotonic())
+      :ballad => room.handle(name, :ballad, Clock.monotonic())
+      :leave => room.leave(name, Clock.monotonic())
     }
   }
 }

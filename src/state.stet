@@ -10,12 +10,12 @@ const room_changed = tasks.Notify.new()
 pub shared port Shared = SharedState<State>
 
 // A room goes when its last player does, so the listener's limit on connections also limits these.
-pub type State { rooms: Table<Name, Room> = Table(), fixed_seed: Int? }
+pub type State { rooms: Table<Name, Room> = Table(), fixed_seed: Int?, turn_time: Duration }
 
 fn State.visit_tables(edit self, edit visitor: Visitor) { @rooms.visit(edit visitor) }
 
-pub fn new(fixed_seed: Int?) -> SharedState<State> {
-  shared_state.new(State { fixed_seed }, State.visit_tables)
+pub fn new(fixed_seed: Int?, turn_time: Duration) -> SharedState<State> {
+  shared_state.new(State { fixed_seed, turn_time }, State.visit_tables)
 }
 
 // A player's place in a room. However their connection ends, this is dropped and they leave.
@@ -24,7 +24,7 @@ pub unique type Seat { room: Name, player: Name } cleanup leave(room, player)
 pub fn join(room: Name, player: Name) -> Seat {
   shared_state.change(Shared, (state, tx) => {
     seed: i128 = if state.fixed_seed is some(fixed) { fixed } else { Random.bytes(8).load_le64(0) }
-    state.rooms.get_or_insert(room, Room.new(room, seed)).join(player)
+    state.rooms.get_or_insert(room, Room.new(room, seed, state.turn_time)).join(player)
     tx.wake_all(news_of(room))
   })
 
@@ -34,8 +34,27 @@ pub fn join(room: Name, player: Name) -> Seat {
 fn leave(name: Name, player: Name) {
   shared_state.change(Shared, (state, tx) => {
     edit room = state.rooms.get_to_edit(name) else return
-    room.leave(player)
+    room.leave(player, Clock.monotonic())
     if room.is_empty() { state.rooms.remove(name) }
+    tx.wake_all(news_of(name))
+  })
+}
+
+// Runs until it's canceled. A panic in one room doesn't stop the clocks of the others.
+pub fn run_turn_clocks() {
+  while tasks.sleep(1s) is :woke {
+    now = Clock.monotonic()
+    due = shared_state.read(Shared, state => state.rooms.keys_where((_, room) => room.is_due(now)))
+    for name in due {
+      tasks.isolated(() => tick(name)) catch why { Log.line("a room's clock failed: {why}") }
+    }
+  }
+}
+
+fn tick(name: Name) {
+  shared_state.change(Shared, (state, tx) => {
+    edit room = state.rooms.get_to_edit(name) else return
+    room.tick(Clock.monotonic())
     tx.wake_all(news_of(name))
   })
 }
@@ -47,7 +66,7 @@ pub fn Seat.news(self) -> tasks.Notify { news_of(@room) }
 
 pub fn Seat.request(self, request: Request) {
   shared_state.change(Shared, (state, tx) => {
-    state.rooms.at_to_edit(@room).handle(@player, request)
+    state.rooms.at_to_edit(@room).handle(@player, request, Clock.monotonic())
     tx.wake_all(@news())
   })
 }
