@@ -1,18 +1,68 @@
-// Checks the built server over real sockets. The program's path is in PROGRAM, and a free port is
-// in PORT.
+// Checks the built server over real sockets: many full rooms play whole games at once, beside a
+// client that sends a huge line. The program's path is in PROGRAM, and a free port is in PORT.
 import exec
 import net
 import settings
+import tasks
 import unix
 
-// Reads until `wanted` has arrived, and returns all that was read.
-fn read_until(client: net.Conn, wanted: Str) -> Text {
-  var heard = ""
-  while not heard.contains(wanted) {
-    heard.add((client.next() else panic("the server hung up before {wanted}")).utf8_lossy())
+const rooms = 50
+const room_size = 6
+
+unique type Client { socket: net.Conn, unread: Text = "" }
+
+fn Client.send(self, line: Str) { @socket.add("{line}\n".bytes) }
+
+fn Client.next_line(edit self) -> Text {
+  while not @unread.has('\n') {
+    @unread.add((@socket.next() else panic("the server hung up")).utf8_lossy())
   }
 
-  heard
+  (line, rest) = @unread.cut('\n')
+  found = Text(line)
+  @unread = Text(rest else "")
+  found
+}
+
+// Plays whatever `hint` suggests, and returns the finished ballad with its verdict.
+fn play(port: net.Port, player: Int) -> Text {
+  var client = Client { socket: net.connect("127.0.0.1", port) }
+  name = "P{player.zero_pad(15)}"
+  client.send("join {name} room{player / room_size}")
+  loop {
+    line = client.next_line()
+    if line.starts_with("!") { panic("{name} was refused: {line}") }
+    if line.starts_with("{name} has joined") and line.count(" P0") == room_size {
+      client.send("start")
+    }
+
+    if line.starts_with("Your turn.") or line.starts_with("Now say") { client.send("hint") }
+    if line.strip_prefix("You could: ") is some(move) { client.send(move) }
+    if line == "The ballad is finished." { break }
+  }
+
+  var finish = ""
+  while not finish.ends_with("Type start to play again.\n") { finish.add("{client.next_line()}\n") }
+  finish
+}
+
+fn send_huge_line(port: net.Port) {
+  var client = Client { socket: net.connect("127.0.0.1", port) }
+  client.send("the ".repeat(5 << 20))
+  client.send("scan the miller's goat fell in the moat")
+  _welcome = client.next_line()
+  if not client.next_line().starts_with("! That's too long.") { panic("a huge line got through") }
+  if client.next_line() != "That scans." { panic("the line after a huge one was lost") }
+}
+
+fn play_all(port: net.Port) {
+  finishes = tasks.map_index(rooms * room_size, player => play(port, player))
+  for heard in finishes.chunks(room_size) {
+    if not heard[0].contains("~ The Ballad of the ") { panic("a room sang nothing") }
+    if heard.any(finish => finish != heard[0]) { panic("a room heard two different ballads") }
+  }
+
+  if Set.of(finishes).size != rooms { panic("two rooms sang the same ballad") }
 }
 
 fn main() {
@@ -23,10 +73,7 @@ fn main() {
     else panic("the server didn't start")
   if Exec.stream(server, :output)?.next() is none { panic("the server didn't start") }
 
-  var clients = List<net.Conn>()
-  for _ in 0..120 { clients.push(net.connect("127.0.0.1", port)) }
-  for i, client in clients { client.add("join p{i} room{i / 6}\n".bytes) }
-  for i, client in clients { _ = read_until(client, "P{i} has joined Room{i / 6}.") }
+  _ = tasks.all(() => play_all(port), () => send_huge_line(port))
 
   // On Windows, :term is a kill.
   stopped = exec.stop(server, :term, 10s)
