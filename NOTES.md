@@ -19,3 +19,28 @@
 5. Every line in the ballad keeps the meter, and was made from cards that its player could use.
 6. Nobody is told my ending or my hand while the game goes on.
 7. I win exactly when I've stayed to the end and my ending has come true.
+
+## Other rules
+- A name is 1 to 16 ASCII letters or digits. Case is ignored in names, commands and lines, and so
+  is punctuation in a line. Two players in one room can't share a name.
+- The default room is Tavern. Nobody can join a room while its game is under way.
+- The order of play is random. After a game, its players stay in the room and can start another.
+- An ending has two halves, which must both be true: somebody is in a place, and somebody holds a
+  thing or is married to somebody. Neither is true at first. Two players' endings may clash.
+- A hand always has six verbs, one opener, two describers and two closers. A name may have more than
+  one describer.
+- A line has to be possible when it's said, and again when it's answered. An event that would change
+  nothing, such as going where you already are, isn't possible.
+- A line waits until it's answered, even if its author has left or it can't happen for now. A player
+  may have several waiting. Those still waiting at the end never happen.
+- Animals act as people do, and anyone may marry anyone. Taking a thing works whether it lies there
+  or is held by someone there. A divorce works from any distance.
+- "Miller" ends on a weak syllable, so it can't end a line.
+- The clock starts again after an answer. A player is warned 30 seconds before it runs out, and then
+  passes.
+- Quitting or losing the connection leaves the game for good, and that player can't win. If only one
+  player is left, the ballad is finished as it stands. If the opener has left, nobody has the last
+  word.
+- Every refusal starts with `!`, and leaves the connection open. A command is at most 256 bytes.
+- A client is disconnected if it's silent for 10 minutes before joining, falls 64 KB behind in
+  reading, or reads nothing for a minute while the server waits to send.
