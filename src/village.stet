@@ -1,5 +1,4 @@
 // The village: who and what is where, and the events that change that.
-import arrays
 import random { Rng }
 
 pub type Being = miller | king | queen | maid | goat | snail
@@ -42,7 +41,9 @@ pub type Village { places: [Place; 6], spots: [Spot; 6], spouses: [Being?; 6] = 
 
 // Nobody starts out married or holding anything.
 pub fn Village.new(places: [Place; 6], things: [Place; 6]) -> Village {
-  Village { places, spots: arrays.map(things, place => Spot.lying(place)) }
+  var spots = [Spot.lying(things[0]); 6]
+  for at, place in things { spots[at] = :lying(place) }
+  Village { places, spots }
 }
 
 // Puts one being and one thing in each place.
@@ -144,7 +145,9 @@ pub fn Village.after(self, event: Event) -> Village? {
     :go(being, place) => places[Int(being)] = place
     :fall(being, place) => {
       places[Int(being)] = place
-      spots = arrays.map(spots, spot => if spot == :held(being) { Spot.lying(place) } else { spot })
+      for edit spot in spots {
+        if spot == :held(being) { spot = :lying(place) }
+      }
     }
     :roll(thing, place) => spots[Int(thing)] = :lying(place)
     :follow(mover, other) | :summon(other, mover) => places[Int(mover)] = @place_of(other)
