@@ -58,7 +58,7 @@ pub fn Room.join(edit self, name: Name) {
   @tell_everyone("{name} has joined {@name}. Here now: {listed(@members.map(each => each.name))}.")
 }
 
-pub fn Room.leave(edit self, name: Name, now: MonotonicTime) {
+pub fn Room.leave(edit self, name: Str, now: MonotonicTime) {
   @members.retain(member => member.name != name)
   @tell_everyone("{name} has left.")
   edit game = @game else return
@@ -71,7 +71,7 @@ pub fn Room.leave(edit self, name: Name, now: MonotonicTime) {
 // ## Playing
 
 // Carries out a player's request, or tells them why not.
-pub fn Room.handle(edit self, name: Name, request: Request, now: MonotonicTime) {
+pub fn Room.handle(edit self, name: Str, request: Request, now: MonotonicTime) {
   @carry_out(name, request) catch e {
     reason = match e {
       Refused(refused) => refused.reason
@@ -84,7 +84,7 @@ pub fn Room.handle(edit self, name: Name, request: Request, now: MonotonicTime) 
   @wind_clock(now)
 }
 
-fn Room.carry_out(edit self, name: Name, request: Request) {
+fn Room.carry_out(edit self, name: Str, request: Request) {
   match request {
     :start => @start()
     :say(line) => @say(name, line)
@@ -128,13 +128,13 @@ fn overview(game: Game, name: Str) -> Text {
   "{view.of_village(game.ballad.village)}\n{secrets_of(game, name)}"
 }
 
-fn Room.say(edit self, name: Name, line: Line) {
+fn Room.say(edit self, name: Str, line: Line) {
   number = @current_game().offer(name, line)
   @tell_everyone("{name} says line {number}: {line.text()}...")
   @announce_turn()
 }
 
-fn Room.answer(edit self, name: Name, number: Int, line: Line) {
+fn Room.answer(edit self, name: Str, number: Int, line: Line) {
   @current_game().answer(name, number, line)
   game = @current_game()
   couplet = game.ballad.couplets.last() else panic("an answer adds a couplet")
@@ -145,13 +145,13 @@ fn Room.answer(edit self, name: Name, number: Int, line: Line) {
   @tell(name, "{secrets_of(game, name)}\nNow say a line of your own, or pass.")
 }
 
-fn Room.pass(edit self, name: Name) {
+fn Room.pass(edit self, name: Str) {
   @current_game().pass(name)
   @tell_everyone("{name} passes.")
   @announce_turn()
 }
 
-fn Room.give_hint(edit self, name: Name) {
+fn Room.give_hint(edit self, name: Str) {
   game = @current_game()
   hand = game.player(name).hand
   village = game.ballad.village
@@ -222,7 +222,7 @@ pub fn Room.is_due(self, now: MonotonicTime) -> Bool {
 // Warns a player whose time is nearly up, or passes for one whose time is.
 pub fn Room.tick(edit self, now: MonotonicTime) {
   if not @is_due(now) { return }
-  name: Name = (@game else panic("the clock only runs in a game")).current_player().name
+  name = (@game else panic("the clock only runs in a game")).current_player().name
   edit clock = @clock else panic("a room that's due has a clock")
   if now < clock.ends {
     clock.needs_warning = false
@@ -254,11 +254,11 @@ fn Room.position_of(self, name: Str) -> Int {
   @members.find_where(member => member.name == name) else panic("only a member acts in a room")
 }
 
-pub fn Room.has_output_for(self, name: Name) -> Bool {
+pub fn Room.has_output_for(self, name: Str) -> Bool {
   @members[@position_of(name)].outbox.text != ""
 }
 
-pub fn Room.take_outbox(edit self, name: Name) -> Outbox {
+pub fn Room.take_outbox(edit self, name: Str) -> Outbox {
   position = @position_of(name)
   replace(edit @members[position].outbox, Outbox {})
 }

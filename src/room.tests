@@ -17,13 +17,13 @@ test "a player who never reads is cut off, and the others aren't" {
 }
 
 // Types a line, and returns all that the player has been sent since they last read.
-fn Room.type_in(edit self, name: Name, typed: Str) -> Text {
+fn Room.type_in(edit self, name: Str, typed: Str) -> Text {
   :play(request) = command.parse(typed) else panic("{typed} isn't a request")
   @handle(name, request, Clock.monotonic())
   @take_outbox(name).text
 }
 
-fn Room.first_hint(edit self, name: Name) -> Text {
+fn Room.first_hint(edit self, name: Str) -> Text {
   (_, hint_text) = @type_in(name, "hint").cut_text("You could: ")
   (hint_text else panic("no hint")).cut('\n').0
 }
@@ -43,7 +43,7 @@ fn Who.called(self) -> Name { prose.capitalized(@name) }
 test "players who type what hint says are never refused, and finish the game" (seed: Int) {
   var room = started_room(seed)
   while room.game is some(game) {
-    name: Name = game.current_player().name
+    name = game.current_player().name
     move = room.first_hint(name)
     expect not room.type_in(name, move).starts_with("!")
   }
@@ -93,7 +93,7 @@ test "a waiting line is marked once the village has moved on" {
         if is_stuck { marked += 1 }
       }
 
-      name: Name = game.current_player().name
+      name = game.current_player().name
       move = room.first_hint(name)
       _ = room.type_in(name, move)
     }
