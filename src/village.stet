@@ -96,6 +96,8 @@ pub proof fn a_thing_is_in_one_spot(village: Village, thing: Thing, other: Spot)
 
 // Returns none if the event can happen now. One that would change nothing can't.
 pub fn Village.obstacle_to(self, event: Event) -> Obstacle? {
+  claim (result is none) == @allows(event)
+
   match event {
     :follow(a, b) | :summon(a, b) | :wed(a, b) | :jilt(a, b) if a == b => :oneself(a)
     :go(being, place) | :fall(being, place) => @obstacle_to_moving(being, place)
@@ -113,6 +115,26 @@ pub fn Village.obstacle_to(self, event: Event) -> Obstacle? {
   }
 }
 
+spec fn Village.allows(self, event: Event) -> Bool {
+  match event {
+    :go(being, place) | :fall(being, place) => @place_of(being) != place
+    :roll(thing, place) => @spot_of(thing) != :lying(place)
+    :follow(a, b) | :summon(a, b) => @place_of(a) != @place_of(b)
+    :seek(being, thing) => not @is_beside(being, thing)
+    :grab(being, thing) => @is_beside(being, thing) and @spot_of(thing) != :held(being)
+    :drop(being, thing) => @spot_of(thing) == :held(being)
+    :wed(a, b) => {
+      a != b and @place_of(a) == @place_of(b) and @spouse_of(a) is none and @spouse_of(b) is none
+    }
+    :jilt(a, b) => @spouse_of(a) == b
+  }
+}
+
+spec fn Village.is_beside(self, being: Being, thing: Thing) -> Bool {
+  @spot_of(thing) == :lying(@place_of(being))
+    or (@spot_of(thing) is :held(holder) and @place_of(holder) == @place_of(being))
+}
+
 fn Village.obstacle_to_moving(self, being: Being, place: Place) -> Obstacle? {
   if @place_of(being) == place { :already_there(being, place) } else { none }
 }
@@ -121,8 +143,31 @@ fn Village.obstacle_to_moving(self, being: Being, place: Place) -> Obstacle? {
 pub fn Village.after(self, event: Event) -> Village? {
   claim (result is none) == (@obstacle_to(event) is not none)
 
-  // What the line said is now true.
-  claim if result is some(next) { next.bears_out(event) }
+  // What the line said is now true, and something has changed.
+  claim if result is some(next) { next.bears_out(event) and next != self }
+
+  // The rest of the village is left alone.
+  claim if result is some(next) {
+    every being: Being {
+      moves(event, being) or next.place_of(being) == @place_of(being)
+    }
+  }
+
+  claim if result is some(next) {
+    every being: Being {
+      weds_or_parts(event, being) or next.spouse_of(being) == @spouse_of(being)
+    }
+  }
+
+  claim if result is some(next) {
+    every thing: Thing {
+      if event is :fall(being, place) and @spot_of(thing) == :held(being) {
+        next.spot_of(thing) == :lying(place)
+      } else {
+        handles(event, thing) or next.spot_of(thing) == @spot_of(thing)
+      }
+    }
+  }
 
   // Nobody comes by a thing or a spouse from a distance.
   claim if result is some(next) {
@@ -181,4 +226,17 @@ spec fn Village.bears_out(self, event: Event) -> Bool {
     :wed(a, b) => @spouse_of(a) == b and @spouse_of(b) == a
     :jilt(a, b) => @spouse_of(a) is none and @spouse_of(b) is none
   }
+}
+
+spec fn moves(event: Event, being: Being) -> Bool {
+  event is :go(mover, _) | :fall(mover, _) | :follow(mover, _) | :summon(_, mover) | :seek(mover, _)
+    and mover == being
+}
+
+spec fn weds_or_parts(event: Event, being: Being) -> Bool {
+  event is :wed(a, b) | :jilt(a, b) and (being == a or being == b)
+}
+
+spec fn handles(event: Event, thing: Thing) -> Bool {
+  event is :roll(handled, _) | :grab(_, handled) | :drop(_, handled) and handled == thing
 }

@@ -36,6 +36,16 @@ test "a marriage outlasts a parting, and has to end before the next" {
   expect wed.after(:jilt(:queen, :king))?.after(:wed(:king, :maid)) is not none
 }
 
+test "a divorce ends just one marriage" {
+  village = after_all([
+    :wed(:goat, :snail),
+    :follow(:king, :queen),
+    :wed(:king, :queen),
+    :jilt(:king, :queen),
+  ])
+  expect village.spouse_of(:goat) == :snail and village.spouse_of(:queen) is none
+}
+
 test "each impossible event has its reason" {
   village = after_all([:grab(:king, :ring)])
   expect village.obstacle_to(:go(:king, :spring)) == :already_there(:king, :spring)
