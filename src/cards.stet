@@ -121,6 +121,8 @@ pub fn Card.sound(self) -> Sound? {
 
 // Two cards can end in the same word, as "spring" and "in spring" do.
 pub fn Card.last_word(self) -> Str {
+  claim not result.has(' ') and (@text() == result or @text().ends_with(" {result}"))
+
   (before, after) = @text().cut_last(' ')
   after else before
 }
