@@ -86,3 +86,49 @@ test "a card that's added to a short line can't change its meaning, or leave it 
   expect lines.size == 6 + 12 + 7 * 2
   expect lines.all(line => line.event == :fall(:goat, :moat) and line.last_card().sound() != none)
 }
+
+// Every way to pad these words with one card of each kind and length.
+fn paddings(subject: Noun, verb: Phrase, object: Noun) -> List<List<Card>> {
+  describers: List<List<Card>> = [[], [:phrase(:golden)], [:phrase(:poor)]]
+  slots: List<List<List<Card>>> = [
+    [[:the], [:phrase(:and_then), :the]],
+    describers,
+    [[:noun(subject)], [:noun(subject), :then]],
+    [[:phrase(verb), :the]],
+    describers,
+    [[:noun(object)], [:noun(object), :phrase(:poor_thing)]],
+  ]
+
+  var starts: List<List<Card>> = [[]]
+  for slot in slots {
+    starts = starts.flat_map(start => slot.map(choice => start + choice))
+  }
+
+  starts
+}
+
+fn scans(sentence: [Card]) -> Bool {
+  marks = sentence.map(card => Text(card.marks())).join("")
+  marks.size == 8 and marks.bytes.chunks(2).all(foot => foot[0] != '/' and foot[1] != 'x')
+}
+
+test "a sentence that makes sense is a line exactly when it scans, and is written as it was read" {
+  set_time_limit(120s)
+  verb = each(Phrase.all)
+  :verb(action) = verb.role else return
+  var lines = 0
+  for subject in cards.all_nouns() {
+    for object in cards.all_nouns() {
+      if event_of(subject, action, object) is none { continue }
+      for sentence in paddings(subject, verb, object) {
+        found = some(Line.of(sentence)) catch _ { none }
+        expect (found is not none) == scans(sentence)
+        line = found else continue
+        expect cards.spell(line.text()) == sentence
+        lines += 1
+      }
+    }
+  }
+
+  expect lines > 0
+}
