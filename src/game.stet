@@ -27,6 +27,33 @@ pub type Game {
   // Only an answer changes the village or the ballad.
   claim every method except [answer] { identical(@ballad, old @ballad) }
 
+  // A name stands for one player, so nobody plays from, or is shown, a namesake's hand.
+  claim @players.size >= min_players and @players.all_distinct(player => player.name)
+
+  // Everyone keeps their seat and their ending, and only the player in turn gets new cards.
+  claim every method {
+    @rounds == old @rounds
+      and @players.size == old @players.size
+      and every seat, was in old @players {
+        @players[seat].name == was.name
+          and @players[seat].ending == was.ending
+          and (seat == (old self).seat() or @players[seat].hand == was.hand)
+      }
+  }
+
+  // Nobody is put out of the game, or let back in.
+  claim every method except [leave] {
+    every seat, was in old @players { @players[seat].has_left == was.has_left }
+  }
+
+  // A line waits until it's answered, under a number that no other line has had.
+  claim every method except [offer, answer] { @waiting == old @waiting }
+  claim every method { @lines_offered >= old @lines_offered }
+  claim every at, each in @waiting {
+    each.number <= @lines_offered
+      and every earlier in 0..at { @waiting[earlier].number < each.number }
+  }
+
 pub type Refusal =
   | not_your_turn
   | not_in_hand(Phrase)
@@ -43,11 +70,22 @@ pub fn rounds_for(players: Int) -> Size {
 
 pub fn Game.new(names: [Text], rounds: Size, seed: i128) -> Game {
   require names.size >= min_players
+  require every at, name in names {
+    every earlier in 0..at { names[earlier] != name }
+  }
+
+  // A game begins with everyone present, and nothing said or sung.
+  claim result.players.size == names.size
+  claim every player in result.players { names.has(player.name) and not player.has_left }
+  claim result.waiting == [] and result.ballad.couplets == []
 
   var rng = random.new(seed)
   village = Village.scattered(edit rng)
   var players = List<Player>()
-  for name in names {
+  for at, name in names {
+    invariant players.size == at
+    invariant every seat, player in players { player.name == names[seat] and not player.has_left }
+
     players.push(Player {
       name,
       hand: Hand.dealt(edit rng),
@@ -55,7 +93,9 @@ pub fn Game.new(names: [Text], rounds: Size, seed: i128) -> Game {
     })
   }
 
+  spec unshuffled = players
   rng.shuffle(edit players)
+  proof permutation_distinct(players, unshuffled, player => player.name)
   Game { players, rounds, ballad: Ballad.new(village), rng }
 }
 
@@ -81,6 +121,8 @@ pub fn Game.is_turn_of(self, name: Str) -> Bool {
 }
 
 pub fn Game.player(self, name: Str) -> read Player {
+  claim result.name == name and @players.has(result)
+
   @players.first_where(player => player.name == name) else panic("only a player is looked up")
 }
 
@@ -93,7 +135,9 @@ fn Game.end_turn(edit self) {
 // ## Moves
 
 spec fn Game.may_play(self, name: Str, line: Line) -> Bool {
-  @is_turn_of(name) and @current_player().hand.covers(line)
+  @is_turn_of(name) and every player in @players {
+    if player.name == name { player.hand.covers(line) }
+  }
 }
 
 fn Game.check_may_play(self, name: Str, line: Line) {
@@ -138,6 +182,11 @@ pub fn Game.lines_open_to(self, name: Str) -> List<WaitingLine> {
 }
 
 fn Game.waiting_line(self, number: Int) -> SignedLine? {
+  claim (result is not none) == @waiting.any(each => each.number == number)
+  claim every each in @waiting {
+    if each.number == number { result == each.signed }
+  }
+
   @waiting.first_where(each => each.number == number)?.signed
 }
 
@@ -156,6 +205,11 @@ pub fn Game.answer(edit self, name: Str, number: Int, line: Line) fails Refusal 
       and (old self).waiting_line(number) == couplet.first
       and couplet.second == SignedLine { author: name, line }
       and @waiting_line(number) is none
+  }
+
+  // The other lines go on waiting.
+  claim if succeeds {
+    @waiting == (old @waiting).filter(each => each.number != number)
   }
 
   // A refused answer costs no card and no turn, and leaves the first line waiting.
@@ -182,6 +236,11 @@ pub fn Game.pass(edit self, name: Str) fails Refusal {
 
 // The player's lines go on waiting, and their turns are skipped.
 pub fn Game.leave(edit self, name: Str) {
+  claim every seat, was in old @players {
+    @players[seat].has_left == (was.has_left or was.name == name)
+      and @players[seat].hand == was.hand
+  }
+
   was_their_turn = @is_turn_of(name)
   for edit player in @players {
     if player.name == name { player.has_left = true }
