@@ -127,9 +127,19 @@ pub fn Game.player(self, name: Str) -> read Player {
 }
 
 fn Game.end_turn(edit self) {
+  claim @has_moved_on_from(old @turn) and @players == old @players
+
   @has_answered = false
   @turn += 1
   while not @is_over() and @current_player().has_left { @turn += 1 }
+}
+
+// The next player who's still here has a fresh turn, and nobody who's here was skipped.
+spec fn Game.has_moved_on_from(self, turn: Int) -> Bool {
+  0 <= turn < @turn
+    and not @has_answered
+    and (@is_over() or not @players[@turn % @players.size].has_left)
+    and every skipped in turn + 1..@turn { @players[skipped % @players.size].has_left }
 }
 
 // ## Moves
@@ -161,6 +171,7 @@ pub fn Game.offer(edit self, name: Str, line: Line) -> Int fails Refusal {
       == old @waiting + [WaitingLine { number: result, signed: SignedLine { author: name, line } }]
   }
 
+  claim if succeeds { @has_moved_on_from(old @turn) }
   claim if fails { identical(self, old self) }
 
   @check_may_play(name, line)
@@ -212,6 +223,11 @@ pub fn Game.answer(edit self, name: Str, number: Int, line: Line) fails Refusal 
     @waiting == (old @waiting).filter(each => each.number != number)
   }
 
+  // The turn goes on with its answer used, unless it was the last word.
+  claim if succeeds {
+    if (old self).is_last_turn() { @is_over() } else { @turn == old @turn and @has_answered }
+  }
+
   // A refused answer costs no card and no turn, and leaves the first line waiting.
   claim if fails { identical(self, old self) }
 
@@ -228,6 +244,9 @@ pub fn Game.answer(edit self, name: Str, number: Int, line: Line) fails Refusal 
 
 // Ends the turn with no line, in exchange for a new hand.
 pub fn Game.pass(edit self, name: Str) fails Refusal {
+  claim succeeds == (old self).is_turn_of(name)
+  claim if succeeds { @has_moved_on_from(old @turn) } else { identical(self, old self) }
+
   if not @is_turn_of(name) { fail Refusal.not_your_turn }
   seat = @seat()
   @players[seat].hand = Hand.dealt(edit @rng)
@@ -239,6 +258,13 @@ pub fn Game.leave(edit self, name: Str) {
   claim every seat, was in old @players {
     @players[seat].has_left == (was.has_left or was.name == name)
       and @players[seat].hand == was.hand
+  }
+
+  // It only ends a turn if that's the leaver's own.
+  claim if (old self).is_turn_of(name) {
+    @has_moved_on_from(old @turn)
+  } else {
+    @turn == old @turn and @has_answered == old @has_answered
   }
 
   was_their_turn = @is_turn_of(name)

@@ -92,6 +92,24 @@ test "everyone gets their rounds, and a silent game has no winner" {
   expect game.winner_names() == []
 }
 
+test rounds_for {
+  2 => 5
+  3 => 5
+  4 => 4
+  6 => 4
+}
+
+test "anyone may be the one to open" {
+  openers = List.filled_by(30, seed => Game.new(["Ann", "Bob", "Cy"], 1, seed).players[0].name)
+  expect Set.of(openers).size == 3
+}
+
+test "a pass brings a whole new hand" {
+  var game = sample_game(2)
+  game.pass("Ann")
+  expect game.player("Ann").hand.phrases.size == 11
+}
+
 test "a player who leaves is skipped and can't win, but their line can be answered" {
   var game = sample_game(2)
   _ = game.offer("Ann", read_line(goat_in_moat))
