@@ -126,3 +126,9 @@ test "leaving passes the turn on, and ends the game if only one is left" {
   game.leave("Cy")
   expect game.is_over()
 }
+
+// The same game, but for one player's hand and ending.
+pub fn with_secrets(take game: Game, seat: Int, hand: Hand, ending: Ending) -> Game {
+  game.players[seat] = Player { ..game.players[seat], hand, ending }
+  game
+}

@@ -2,6 +2,7 @@
 // race can be repeated.
 import tasks
 import server/scenarios { checkpoint, close, send_sigterm, wait, write_bytes }
+import ./fixtures { read_line }
 
 const welcome = "Welcome to The Couplet Comes True. Type join NAME to sit down, or help.\n"
 
@@ -230,6 +231,27 @@ test "a refused answer is explained, changes nothing, and isn't heard by others"
       == "! That can't happen: the queen isn't where the spade is.\n"
 
     expect send("ann", everything) == before
+    expect receive("bob") == ""
+  })
+}
+
+// With this seed, Bob holds "tumbled in", and neither player holds "hurried to".
+test "out of turn, neither a refusal nor a hint gives away the current player's hand"
+    with scenarios {
+  with_server(() => {
+    start_game()
+    for move in ["say", "answer 1"] {
+      for verb in ["tumbled in", "hurried to"] {
+        expect send("ann", "{move} the queen then {verb} the glade\n") == "! It isn't your turn.\n"
+      }
+    }
+
+    hand = send("ann", "hand\n")
+    for _ in 0..10 {
+      hinted = send("ann", "hint\n").trim().strip_prefix("You could: say ") else panic("no hint")
+      for phrase in read_line(hinted).phrases() { expect hand.contains("\n  {phrase.text}  ") }
+    }
+
     expect receive("bob") == ""
   })
 }

@@ -158,12 +158,15 @@ fn Room.give_hint(edit self, name: Str) {
   may_answer = not (game.is_turn_of(name) and game.has_answered)
   waiting = if may_answer { game.lines_open_to(name) } else { [] }
 
+  // How many numbers a hint draws depends on the hand. If it drew them from the room's generator,
+  // that would show in the next player's hint.
+  var rng = random.new(@rng.next())
   var moves = List<Text>()
-  if hint.answer_to(waiting, hand, village, edit @rng) is some((number, line)) {
+  if hint.answer_to(waiting, hand, village, edit rng) is some((number, line)) {
     moves.push("answer {number} {line.text()}")
   }
 
-  if not game.is_last_turn() and hint.line_to_offer(hand, village, edit @rng) is some(line) {
+  if not game.is_last_turn() and hint.line_to_offer(hand, village, edit rng) is some(line) {
     moves.push("say {line.text()}")
   }
 

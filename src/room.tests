@@ -1,5 +1,9 @@
 import ./command
+import ./ending { Ending }
+import ./game { with_secrets }
+import ./hand { Hand }
 import ./prose
+import ./village { Village }
 
 test "a player who never reads is cut off, and the others aren't" {
   var room = Room.new("Loft", 1, 3m)
@@ -79,6 +83,75 @@ test "until the end, nobody hears a hand or an ending but their own" (
       :leave => room.leave(name, Clock.monotonic())
     }
   }
+}
+
+// The same room, with other hands and endings for all but the viewer. Whoever is about to play
+// `line` still has its cards.
+fn Room.redealt(self, viewer: Str, line: Line?, edit rng: Rng) -> Room {
+  var twin = @game else panic("only a game has secrets")
+  for seat, player in copy twin.players {
+    if player.name == viewer { continue }
+    var hand = Hand.dealt(edit rng)
+    if twin.is_turn_of(player.name) and line is some(played) {
+      hand.phrases = played.phrases() + hand.phrases.filter(each => not played.phrases().has(each))
+    }
+
+    // It's dealt for another village, so it may be true already in this one.
+    ending = Ending.dealt(Village.scattered(edit rng), edit rng)
+    twin = with_secrets(twin, seat, hand, ending)
+  }
+
+  Room { ..self, game: twin }
+}
+
+// A line from each player's hand, both said and given as an answer, and all that can be asked.
+fn probes(game: Game, edit rng: Rng) -> List<Request> {
+  var requests: List<Request> = [:start, :pass, :hint, :look, :hand, :lines, :ballad]
+  for player in game.players {
+    line = hint.line_to_offer(player.hand, game.ballad.village, edit rng) else continue
+    requests.append([:say(line), :answer(game.waiting.last()?.number else 1, line)])
+  }
+
+  requests
+}
+
+// What the viewer is sent when someone makes a request. Once the game ends, nothing is secret.
+fn Room.heard_by(edit self, viewer: Str, name: Str, request: Request) -> Text? {
+  @handle(name, request, Clock.monotonic())
+  heard = @take_outbox(viewer).text
+  for who in Who.all { _ = @take_outbox(who.called()) }
+  if @game is none { none } else { heard }
+}
+
+test "what a player is sent doesn't depend on the others' hands or endings" (seed: Int, who: Who) {
+  set_time_limit(120s)
+  viewer = who.called()
+  var room = started_room(seed), rng = random.new(seed)
+  while copy room.game is some(game) {
+    mover = game.current_player().name
+    :play(move) = command.parse(room.first_hint(mover)) else panic("a hint isn't a request")
+    line: Line? = if move is :say(said) | :answer(_, said) { said } else { none }
+    var twin = room.redealt(viewer, line, edit rng)
+
+    // The others go first, in case what they ask for leaves a trace.
+    for other in game.players.filter(player => player.name != viewer) {
+      expect room.heard_by(viewer, other.name, :hint) == twin.heard_by(viewer, other.name, :hint)
+    }
+
+    for probe in probes(game, edit rng) {
+      var here = copy room, there = copy twin
+      expect here.heard_by(viewer, viewer, probe) == there.heard_by(viewer, viewer, probe)
+    }
+
+    expect room.heard_by(viewer, mover, move) == twin.heard_by(viewer, mover, move)
+  }
+}
+
+test "a player's hand leaves no trace in the next player's hint" {
+  var room = started_room(0), rng = random.new(0)
+  var twin = room.redealt("Ann", none, edit rng)
+  expect room.first_hint("Bob") != twin.first_hint("Bob")
+  expect room.first_hint("Ann") == twin.first_hint("Ann")
 }
 
 test "a waiting line is marked once the village has moved on" {
