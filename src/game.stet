@@ -1,5 +1,7 @@
 // One game. In a turn, a player may answer one waiting line, and then offers a line or passes. The
 // player who opens has nothing to answer, so they get an extra turn at the end, only for answering.
+part game_secrecy
+
 import random { Rng }
 import ./ballad { Ballad, Mismatch, SignedLine }
 import ./cards { Phrase }
@@ -155,7 +157,25 @@ fn Game.check_may_play(self, name: Str, line: Line) {
   if @current_player().hand.missing_for(line) is some(phrase) { fail Refusal.not_in_hand(phrase) }
 }
 
+spec fn Game.has_spent(self, before: Game, line: Line) -> Bool {
+  @players.get(before.seat())?.hand == hand_after(before.current_player().hand, line, before.rng)
+}
+
+// These two let a claim say what the next cards are, without drawing them.
+fn hand_after(hand: Hand, line: Line, rng: Rng) -> Hand {
+  var next = copy hand, drawn = copy rng
+  next.spend(line, edit drawn)
+  next
+}
+
+fn next_hand(rng: Rng) -> Hand {
+  var drawn = copy rng
+  Hand.dealt(edit drawn)
+}
+
 fn Game.spend_cards(edit self, line: Line) {
+  claim @has_spent(old self, line) and @turn == old @turn
+
   seat = @seat()
   @players[seat].hand.spend(line, edit @rng)
 }
@@ -171,7 +191,7 @@ pub fn Game.offer(edit self, name: Str, line: Line) -> Int fails Refusal {
       == old @waiting + [WaitingLine { number: result, signed: SignedLine { author: name, line } }]
   }
 
-  claim if succeeds { @has_moved_on_from(old @turn) }
+  claim if succeeds { @has_spent(old self, line) and @has_moved_on_from(old @turn) }
   claim if fails { identical(self, old self) }
 
   @check_may_play(name, line)
@@ -223,9 +243,15 @@ pub fn Game.answer(edit self, name: Str, number: Int, line: Line) fails Refusal 
     @waiting == (old @waiting).filter(each => each.number != number)
   }
 
+  claim if succeeds { @has_spent(old self, line) }
+
   // The turn goes on with its answer used, unless it was the last word.
   claim if succeeds {
-    if (old self).is_last_turn() { @is_over() } else { @turn == old @turn and @has_answered }
+    if (old self).is_last_turn() {
+      @is_over() and @has_moved_on_from(old @turn)
+    } else {
+      @turn == old @turn and @has_answered
+    }
   }
 
   // A refused answer costs no card and no turn, and leaves the first line waiting.
@@ -246,6 +272,7 @@ pub fn Game.answer(edit self, name: Str, number: Int, line: Line) fails Refusal 
 pub fn Game.pass(edit self, name: Str) fails Refusal {
   claim succeeds == (old self).is_turn_of(name)
   claim if succeeds { @has_moved_on_from(old @turn) } else { identical(self, old self) }
+  claim if succeeds { @players[(old self).seat()].hand == next_hand(old @rng) }
 
   if not @is_turn_of(name) { fail Refusal.not_your_turn }
   seat = @seat()
