@@ -1,16 +1,21 @@
 // A room of players, and what each of them has yet to be sent. Nothing here waits or uses a port.
+part room_secrecy
+
 import random { Rng }
 import ./advice
 import ./command { Name, Request }
-import ./game { Game, Refusal, min_players, rounds_for }
+import ./game { Game, Move, Refusal, WaitingLine, min_players, rounds_for }
+import ./hand { Hand }
 import ./hint
 import ./line { Line }
 import ./prose { listed }
 import ./view
+import ./village { Village }
 
 const max_players = 6
 const warning_time = 30s
 const max_outbox_size = 64 << 10  // A player who falls further behind than this is disconnected.
+const too_far_behind = "! You fell too far behind.\n"
 
 // If `is_last` is set, the player's connection ends after this text.
 pub data Outbox { text: Text = "", is_last: Bool = false }
@@ -29,6 +34,8 @@ pub type Room {
   game: Game? = none,
   clock: TurnClock? = none,
 }
+  // A name stands for one member, so nobody is sent a namesake's news.
+  claim @members.all_distinct(member => member.name)
 
 // Why a command was refused, in words for the player.
 pub data Refused { reason: Text }
@@ -59,13 +66,22 @@ pub fn Room.join(edit self, name: Name) {
 }
 
 pub fn Room.leave(edit self, name: Str, now: MonotonicTime) {
-  @members.retain(member => member.name != name)
+  @remove_member(name)
   @tell_everyone("{name} has left.")
   edit game = @game else return
   was_their_turn = game.is_turn_of(name)
   game.leave(name)
   if was_their_turn or game.is_over() { @announce_turn() }
   @wind_clock(now)
+}
+
+fn Room.remove_member(edit self, name: Str) {
+  claim identical(self, Room { ..old self, members: @members })
+  claim every each: Text {
+    @outbox_of(each) == if each == name { none } else { (old self).outbox_of(each) }
+  }
+
+  @members.retain(member => member.name != name)
 }
 
 // ## Playing
@@ -93,7 +109,7 @@ fn Room.carry_out(edit self, name: Str, request: Request) {
     :hint => @give_hint(name)
     :look => @tell(name, view.of_village(@current_game().ballad.village))
     :hand => @tell(name, secrets_of(@current_game(), name))
-    :lines => @tell(name, view.of_waiting_lines(@current_game()))
+    :lines => @tell(name, waiting_lines(@current_game()))
     :ballad => @tell(name, view.of_ballad(@current_game().ballad))
   }
 }
@@ -106,6 +122,8 @@ fn secrets_of(game: Game, name: Str) -> Text {
   player = game.player(name)
   "{view.of_hand(player.hand)}\n{view.of_ending(player.ending, game.ballad.village)}"
 }
+
+fn waiting_lines(game: Game) -> Text { view.of_waiting_lines(game.waiting, game.ballad.village) }
 
 fn Room.start(edit self) {
   if @game is not none { fail Refused { reason: "The game has already begun." } }
@@ -154,24 +172,31 @@ fn Room.pass(edit self, name: Str) {
 fn Room.give_hint(edit self, name: Str) {
   game = @current_game()
   hand = game.player(name).hand
-  village = game.ballad.village
   may_answer = not (game.is_turn_of(name) and game.has_answered)
   waiting = if may_answer { game.lines_open_to(name) } else { [] }
+  @tell(name, suggestions(hand, game.ballad.village, waiting, not game.is_last_turn(), @rng.next()))
+}
 
-  // How many numbers a hint draws depends on the hand. If it drew them from the room's generator,
-  // that would show in the next player's hint.
-  var rng = random.new(@rng.next())
-  var moves = List<Text>()
+// How many numbers a hint draws depends on the hand. If it drew them from the room's generator,
+// that would show in the next player's hint.
+fn suggestions(
+  hand: Hand,
+  village: Village,
+  waiting: [WaitingLine],
+  may_offer: Bool,
+  seed: u64,
+) -> Text {
+  var rng = random.new(seed), moves = List<Text>()
   if hint.answer_to(waiting, hand, village, edit rng) is some((number, line)) {
     moves.push("answer {number} {line.text()}")
   }
 
-  if not game.is_last_turn() and hint.line_to_offer(hand, village, edit rng) is some(line) {
+  if may_offer and hint.line_to_offer(hand, village, edit rng) is some(line) {
     moves.push("say {line.text()}")
   }
 
   if moves.is_empty() { moves.push("pass") }
-  @tell(name, "You could: {moves.join("\nOr:        ")}")
+  "You could: {moves.join("\nOr:        ")}"
 }
 
 // Tells the room whose turn it is, or if the game is over, how it ended.
@@ -183,15 +208,23 @@ fn Room.announce_turn(edit self) {
     return
   }
 
-  name = game.current_player().name
+  @tell_everyone(heading(game))
+  @tell(game.current_player().name, briefing(game))
+}
+
+fn heading(game: Game) -> Text {
   stage = if game.is_last_turn() {
     "The last word"
   } else {
     "Round {game.round()} of {game.rounds}"
   }
 
-  @tell_everyone("\n== {stage}: {name}'s turn ==")
-  @tell(name, "{overview(game, name)}\n{view.of_waiting_lines(game)}\n{prompt(game)}")
+  "\n== {stage}: {game.current_player().name}'s turn =="
+}
+
+// What a player is told as their turn begins.
+fn briefing(game: Game) -> Text {
+  "{overview(game, game.current_player().name)}\n{waiting_lines(game)}\n{prompt(game)}"
 }
 
 fn prompt(game: Game) -> Str {
@@ -207,6 +240,9 @@ fn prompt(game: Game) -> Str {
 // ## The turn clock
 
 fn Room.wind_clock(edit self, now: MonotonicTime) {
+  claim identical(self, Room { ..old self, clock: @clock })
+  claim @has_wound(old @clock, now)
+
   stage = @game.map(game => Stage { turn: game.turn, has_answered: game.has_answered })
   if stage == @clock?.stage { return }
   @clock = stage.map(current => TurnClock {
@@ -214,6 +250,14 @@ fn Room.wind_clock(edit self, now: MonotonicTime) {
     ends: now + @turn_time,
     needs_warning: @turn_time > warning_time,
   })
+}
+
+// The clock runs only in a game, and starts again just when the game has moved on.
+spec fn Room.has_wound(self, was: TurnClock?, now: MonotonicTime) -> Bool {
+  game = @game else return @clock is none
+  stage = Stage { turn: game.turn, has_answered: game.has_answered }
+  if was?.stage == stage { return @clock == was }
+  @clock == TurnClock { stage, ends: now + @turn_time, needs_warning: @turn_time > warning_time }
 }
 
 // Whether `tick` has anything to do.
@@ -239,18 +283,60 @@ pub fn Room.tick(edit self, now: MonotonicTime) {
 // ## Outboxes
 
 fn Outbox.add_line(edit self, line: Str) {
+  claim @unsent() == (old self).unsent().with_line(line)
+
   if @is_last { return }
   @is_last = @text.size + line.size > max_outbox_size
-  @text.add(if @is_last { "! You fell too far behind.\n" } else { "{line}\n" })
+  @text.add(if @is_last { too_far_behind } else { "{line}\n" })
+}
+
+// An Outbox, as proofs see it.
+spec data Unsent { text: List<u8>, is_last: Bool }
+
+spec fn Outbox.unsent(self) -> Unsent { Unsent { text: @text.bytes, is_last: @is_last } }
+
+spec fn Unsent.with_line(self, line: [u8]) -> Unsent {
+  opaque
+  if @is_last { return self }
+  is_last = @text.size + line.size > max_outbox_size
+  Unsent { text: @text + if is_last { too_far_behind.bytes } else { line + ['\n'] }, is_last }
+}
+
+spec fn Room.outbox_of(self, name: Str) -> Unsent? { outbox_in(@members, name) }
+
+spec fn outbox_in(members: [Member], name: Str) -> Unsent? {
+  opaque
+  members.first_where(member => member.name == name)?.outbox.unsent()
 }
 
 fn Room.tell(edit self, name: Str, line: Str) {
+  claim identical(self, Room { ..old self, members: @members })
+
+  // Nobody else hears it.
+  claim every each: Text {
+    @outbox_of(each)
+      == if each == name {
+        (old self).outbox_of(each)?.with_line(line)
+      } else {
+        (old self).outbox_of(each)
+      }
+  }
+
   position = @position_of(name)
   @members[position].outbox.add_line(line)
 }
 
 fn Room.tell_everyone(edit self, line: Str) {
+  claim identical(self, Room { ..old self, members: @members })
+  claim every name: Text {
+    @outbox_of(name) == (old self).outbox_of(name)?.with_line(line)
+  }
+
   for edit member in @members { member.outbox.add_line(line) }
+  prove @members.size == old @members.size and every at, was in old @members {
+    @members[at].name == was.name
+      and @members[at].outbox.unsent() == was.outbox.unsent().with_line(line)
+  }
 }
 
 fn Room.position_of(self, name: Str) -> Int {
@@ -262,6 +348,12 @@ pub fn Room.has_output_for(self, name: Str) -> Bool {
 }
 
 pub fn Room.take_outbox(edit self, name: Str) -> Outbox {
+  // A player is given their own outbox, and the others' are left alone.
+  claim @members.size == old @members.size
+  claim every at, was in old @members {
+    if was.name == name { result == was.outbox } else { @members[at] == was }
+  }
+
   position = @position_of(name)
   replace(edit @members[position].outbox, Outbox {})
 }

@@ -1,9 +1,7 @@
 import ./command
 import ./ending { Ending }
 import ./game { with_secrets }
-import ./hand { Hand }
 import ./prose
-import ./village { Village }
 
 test "a player who never reads is cut off, and the others aren't" {
   var room = Room.new("Loft", 1, 3m)
@@ -159,7 +157,7 @@ test "a waiting line is marked once the village has moved on" {
   for seed in 0..10 {
     var room = started_room(seed)
     while room.game is some(game) {
-      rows = view.of_waiting_lines(game).lines()[1..].map(row => Text(row))
+      rows = waiting_lines(game).lines()[1..].map(row => Text(row))
       for at, each in game.waiting {
         is_stuck = game.ballad.village.after(each.signed.line.event) is none
         expect rows[at].ends_with("(can't happen now)") == is_stuck

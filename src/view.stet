@@ -2,7 +2,7 @@
 import ./ballad { Ballad, Couplet, SignedLine }
 import ./cards { Action, Card, Phrase, Sound }
 import ./ending { Ending }
-import ./game { Game, Player }
+import ./game { Game, Player, WaitingLine }
 import ./hand { Hand }
 import ./prose { capitalized, listed }
 import ./village { Being, Place, Village }
@@ -96,12 +96,12 @@ fn of_signed(signed: SignedLine, punctuation: Str) -> Text {
   "{(signed.line.text() + punctuation).pad_end(48)}{signed.author}"
 }
 
-pub fn of_waiting_lines(game: Game) -> Text {
-  if game.waiting.is_empty() { return "No line is waiting for an answer." }
-  rows = game.waiting.map(each => {
+pub fn of_waiting_lines(waiting: [WaitingLine], village: Village) -> Text {
+  if waiting.is_empty() { return "No line is waiting for an answer." }
+  rows = waiting.map(each => {
     line = each.signed.line
     sound = line.last_card().sound() else panic("a line ends in a name or a closer")
-    is_possible = game.ballad.village.obstacle_to(line.event) is none
+    is_possible = village.obstacle_to(line.event) is none
     number = "{each.number}."
     note = if is_possible { "" } else { " (can't happen now)" }
     "{number.pad_end(4)}{of_sound(sound)}  {of_signed(each.signed, "")}{note}"

@@ -1,0 +1,222 @@
+// Proves that what a player is sent doesn't depend on anyone else's hand or ending. Each proof does
+// the same thing in two rooms that look alike to one player, and shows that they still do. The
+// program never calls this code.
+part of room
+
+// Both rooms are in a game, and they differ at most in what the viewer may not know: the others'
+// hands and endings, the cards to come, and what the others have been sent.
+spec fn Room.looks_like(self, other: Room, viewer: Text) -> Bool {
+  identical(self, Room { ..other, members: @members, game: @game })
+    and @outbox_of(viewer) == other.outbox_of(viewer)
+    and @game is some(game)
+    and other.game is some(twin)
+    and game.looks_like(twin, viewer)
+}
+
+spec fn Room.draws_like(self, other: Room) -> Bool {
+  @game is some(game) and other.game is some(twin) and game.draws_like(twin)
+}
+
+proof fn same_texts(a: Game, b: Game, viewer: Text) {
+  require a.looks_like(b, viewer)
+  claim a.is_over() == b.is_over() and a.current_player().name == b.current_player().name
+  claim heading(a) == heading(b)
+  claim if a.current_player().name == viewer { briefing(a) == briefing(b) }
+  claim if a.players.any(player => player.name == viewer) {
+    a.player(viewer) == b.player(viewer) and secrets_of(a, viewer) == secrets_of(b, viewer)
+  }
+
+  game.as_many_stay(a.players, b.players)
+}
+
+fn Room.playing(self) -> Game { @game else panic("the proof is about a game") }
+
+// Every request but a move is a question, including any that's added later. Whoever asks it, the
+// game is left alone, and nothing that the viewer is sent depends on anyone else's secrets.
+pub fn a_question_keeps_secrets(
+  take a: Room,
+  take b: Room,
+  viewer: Text,
+  name: Text,
+  request: Request,
+  now: MonotonicTime,
+) -> ProofOnly<Bool> {
+  proved require a.looks_like(b, viewer)
+  proved require request is not :say(_) | :answer(..) | :pass
+  claim result
+
+  before = a.playing()
+  proof same_texts(before, b.playing(), viewer)
+  a.handle(name, request, now)
+  b.handle(name, request, now)
+  prove identical(a.game, some(before)) by { cases request }
+  prove a.outbox_of(viewer) == b.outbox_of(viewer) by { cases request }
+  prove a.looks_like(b, viewer) by { cases request }
+  proof_only(a.looks_like(b, viewer) and identical(a.game, some(before)))
+}
+
+// Makes a move as a player's connection would.
+fn Room.make(edit self, name: Text, move: Move, now: MonotonicTime) {
+  // The room's game changes just as the game's own rules say, and is put away when it's over.
+  claim if old @game is some(game) and game.outcome_of(name, move) returns outcome {
+    match outcome {
+      :refused(_) => identical(@game, old @game)
+      :made(next) => if next.is_over() { @game is none } else { identical(@game, some(next)) }
+    }
+  } by {
+    cases move
+  }
+
+  claim identical(self, Room { ..old self, members: @members, game: @game, clock: @clock }) by {
+    cases move
+  }
+
+  claim if old @game is not none { @has_wound(old @clock, now) } by { cases move }
+
+  match move {
+    :offer(line) => @handle(name, :say(line), now)
+    :answer(number, line) => @handle(name, :answer(number, line), now)
+    :pass => @handle(name, :pass, now)
+    :leave => @leave(name, now)
+  }
+}
+
+// A refused move changes nothing in the game. Only its player hears of it, and the reason that
+// they're given doesn't depend on anyone else's secrets.
+pub fn a_refusal_keeps_secrets(
+  take a: Room,
+  take b: Room,
+  viewer: Text,
+  name: Text,
+  move: Move,
+  now: MonotonicTime,
+) -> ProofOnly<Bool> {
+  proved require a.looks_like(b, viewer)
+  claim result
+
+  (before, twin) = (a.playing(), b.playing())
+  :refused(refusal) = before.outcome_of(name, move) else return proof_only(true)
+  outcome = twin.outcome_of(name, move)
+  proof game.a_refusal_keeps_secrets(before, twin, viewer, move)
+  spec unheard = a.outbox_of(viewer)
+  a.make(name, move, now)
+  prove identical(a.game, some(before))
+  if name != viewer {
+    prove a.outbox_of(viewer) == unheard by { cases move }
+    return proof_only(a.outbox_of(viewer) == unheard and identical(a.game, some(before)))
+  }
+
+  prove outcome is :refused(same) and identical(same, refusal)
+  b.make(name, move, now)
+  prove identical(b.game, some(twin))
+  prove a.outbox_of(viewer) == b.outbox_of(viewer) by { cases move }
+  prove a.clock == b.clock and identical(a.rng, b.rng)
+  proof_only(a.looks_like(b, viewer) and identical(a.game, some(before)))
+}
+
+// ## Moves that are accepted
+//
+// Playing a line shows that its cards were in the hand, so these proofs take two rooms that both
+// accept the move. It then gives nothing else away, unless it ends the game. There's a proof for
+// each kind of move, since one for all of them is too long a search.
+
+// Returns both games as the move leaves them, if it's accepted in both and doesn't end them.
+fn goes_on(a: Room, b: Room, viewer: Text, name: Text, move: Move) -> (Game, Game)? {
+  proved require a.looks_like(b, viewer) and a.draws_like(b)
+  claim if result is some((next, other)) {
+    next.looks_like(other, viewer) and not next.is_over() and not other.is_over()
+  }
+
+  (before, twin) = (a.playing(), b.playing())
+  :made(next) = before.outcome_of(name, move) else return none
+  :made(other) = twin.outcome_of(name, move) else return none
+  proof game.a_move_keeps_secrets(before, twin, viewer, name, move)
+  if next.is_over() { none } else { (next, other) }
+}
+
+pub fn a_pass_keeps_secrets(
+  take a: Room,
+  take b: Room,
+  viewer: Text,
+  name: Text,
+  now: MonotonicTime,
+) -> ProofOnly<Bool> {
+  proved require a.looks_like(b, viewer) and a.draws_like(b)
+  claim result
+
+  (next, other) = goes_on(a, b, viewer, name, :pass) else return proof_only(true)
+  proof same_texts(a.playing(), b.playing(), viewer)
+  a.make(name, :pass, now)
+  b.make(name, :pass, now)
+  prove identical(a.game, some(next)) and identical(b.game, some(other))
+  proof same_texts(next, other, viewer)
+  prove a.outbox_of(viewer) == b.outbox_of(viewer)
+  prove a.clock == b.clock
+  proof_only(a.looks_like(b, viewer))
+}
+
+pub fn an_offer_keeps_secrets(
+  take a: Room,
+  take b: Room,
+  viewer: Text,
+  name: Text,
+  line: Line,
+  now: MonotonicTime,
+) -> ProofOnly<Bool> {
+  proved require a.looks_like(b, viewer) and a.draws_like(b)
+  claim result
+
+  (next, other) = goes_on(a, b, viewer, name, :offer(line)) else return proof_only(true)
+  proof same_texts(a.playing(), b.playing(), viewer)
+  a.make(name, :offer(line), now)
+  b.make(name, :offer(line), now)
+  prove identical(a.game, some(next)) and identical(b.game, some(other))
+  proof same_texts(next, other, viewer)
+  prove a.outbox_of(viewer) == b.outbox_of(viewer)
+  prove a.clock == b.clock
+  proof_only(a.looks_like(b, viewer))
+}
+
+pub fn an_answer_keeps_secrets(
+  take a: Room,
+  take b: Room,
+  viewer: Text,
+  name: Text,
+  number: Int,
+  line: Line,
+  now: MonotonicTime,
+) -> ProofOnly<Bool> {
+  proved require a.looks_like(b, viewer) and a.draws_like(b)
+  claim result
+
+  (next, other) = goes_on(a, b, viewer, name, :answer(number, line)) else return proof_only(true)
+  proof same_texts(a.playing(), b.playing(), viewer)
+  a.make(name, :answer(number, line), now)
+  b.make(name, :answer(number, line), now)
+  prove identical(a.game, some(next)) and identical(b.game, some(other))
+  proof same_texts(next, other, viewer)
+  prove a.outbox_of(viewer) == b.outbox_of(viewer)
+  prove a.clock == b.clock
+  proof_only(a.looks_like(b, viewer))
+}
+
+pub fn leaving_keeps_secrets(
+  take a: Room,
+  take b: Room,
+  viewer: Text,
+  name: Text,
+  now: MonotonicTime,
+) -> ProofOnly<Bool> {
+  proved require a.looks_like(b, viewer) and a.draws_like(b)
+  claim result
+
+  (next, other) = goes_on(a, b, viewer, name, :leave) else return proof_only(true)
+  proof same_texts(a.playing(), b.playing(), viewer)
+  a.make(name, :leave, now)
+  b.make(name, :leave, now)
+  prove identical(a.game, some(next)) and identical(b.game, some(other))
+  proof same_texts(next, other, viewer)
+  prove a.outbox_of(viewer) == b.outbox_of(viewer)
+  prove a.clock == b.clock
+  proof_only(a.looks_like(b, viewer))
+}
