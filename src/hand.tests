@@ -26,3 +26,20 @@ test "spent cards are replaced, and the rest are kept" (seed: Int) {
   expect hand.phrases[..kept.size] == kept
   expect not hand.phrases.any(phrase => phrase is :fell_in | :poor | :old)
 }
+
+// The secrecy proofs take one move at a time, and don't follow the generator from one to the next.
+test "the cards that a player keeps make no difference to the next player's draw" (seed: Int) {
+  line = read_line("the poor old goat fell in the moat")
+  var dealer = random.new(seed), rng = random.new(seed), twin_rng = random.new(seed)
+  var hand = dealt_with(line, edit dealer), twin = dealt_with(line, edit dealer)
+  hand.spend(line, edit rng)
+  twin.spend(line, edit twin_rng)
+  expect rng.next() == twin_rng.next()
+}
+
+fn dealt_with(line: Line, edit rng: Rng) -> Hand {
+  loop {
+    hand = Hand.dealt(edit rng)
+    if hand.missing_for(line) is none { return hand }
+  }
+}

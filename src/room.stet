@@ -49,6 +49,9 @@ pub fn Room.is_empty(self) -> Bool { @members.is_empty() }
 // ## Coming and going
 
 pub fn Room.join(edit self, name: Name) {
+  // Nobody slips into a game, even under the name of a player who has left it.
+  claim if old @game is not none { fails and identical(self, old self) }
+
   if @game is not none {
     fail Refused { reason: "A game is under way in that room. Try another: join NAME ROOM" }
   }
@@ -130,16 +133,43 @@ fn Room.start(edit self) {
   if @members.size < min_players { fail Refused { reason: "It takes two to make a couplet." } }
 
   names: List<Text> = @members.map(member => Text(member.name))
-  game = Game.new(names, rounds_for(names.size), @rng.next())
+  @begin(Game.new(names, rounds_for(names.size), @rng.next()))
+}
+
+fn Room.begin(edit self, game: Game) {
   order = listed(game.players.map(player => player.name))
   @tell_everyone("\nThe ballad begins. {order} take turns, for {game.rounds} rounds.")
   @tell_everyone("Each move has {@turn_time}. Type help for the rules.")
   @tell_everyone(view.of_face_up_cards())
-
-  // The opener is shown these as their turn begins.
-  for player in game.players[1..] { @tell(player.name, overview(game, player.name)) }
+  @show_the_deal(game)
   @game = game
   @announce_turn()
+}
+
+// The opener is left out, and is shown the same as their turn begins.
+fn Room.show_the_deal(edit self, game: Game) {
+  claim identical(self, Room { ..old self, members: @members })
+  claim every each: Text {
+    if game.players[1..].any(player => player.name == each) {
+      @outbox_of(each) == (old self).outbox_of(each)?.with_line(overview(game, each))
+    } else {
+      @outbox_of(each) == (old self).outbox_of(each)
+    }
+  }
+
+  for seat in 1..game.players.size {
+    invariant identical(self, Room { ..old self, members: @members })
+    invariant every each: Text {
+      if game.players[1..seat].any(player => player.name == each) {
+        @outbox_of(each) == (old self).outbox_of(each)?.with_line(overview(game, each))
+      } else {
+        @outbox_of(each) == (old self).outbox_of(each)
+      }
+    }
+
+    name = game.players[seat].name
+    @tell(name, overview(game, name))
+  }
 }
 
 fn overview(game: Game, name: Str) -> Text {

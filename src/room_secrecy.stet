@@ -220,3 +220,60 @@ pub fn leaving_keeps_secrets(
   prove a.clock == b.clock
   proof_only(a.looks_like(b, viewer))
 }
+
+// ## The deal and the clock
+
+// As a game begins, each player is sent only their own part of the deal.
+pub fn the_deal_keeps_secrets(
+  take a: Room,
+  dealt: Game,
+  twin: Game,
+  viewer: Text,
+) -> ProofOnly<Bool> {
+  proved require dealt.looks_like(twin, viewer)
+  claim result
+
+  if dealt.is_over() { return proof_only(true) }
+  var b = copy a
+  proof same_texts(dealt, twin, viewer)
+  prove dealt.players.map(player => player.name) == twin.players.map(player => player.name)
+  prove dealt.players[1..].any(player => player.name == viewer)
+    == twin.players[1..].any(player => player.name == viewer)
+  if dealt.players.any(player => player.name == viewer) {
+    (mine, same) = (overview(dealt, viewer), overview(twin, viewer))
+    prove mine == same
+  }
+
+  a.begin(dealt)
+  b.begin(twin)
+  prove a.outbox_of(viewer) == b.outbox_of(viewer)
+  proof_only(a.looks_like(b, viewer))
+}
+
+// Nor does a warning give anything away, or a pass that's made for a player who's out of time.
+pub fn the_clock_keeps_secrets(
+  take a: Room,
+  take b: Room,
+  viewer: Text,
+  now: MonotonicTime,
+) -> ProofOnly<Bool> {
+  proved require a.looks_like(b, viewer) and a.draws_like(b)
+  claim result
+
+  proof same_texts(a.playing(), b.playing(), viewer)
+  if a.clock is none or (a.clock is some(clock) and now < clock.ends) {
+    a.tick(now)
+    b.tick(now)
+    return proof_only(a.looks_like(b, viewer))
+  }
+
+  name = a.playing().current_player().name
+  (next, other) = goes_on(a, b, viewer, name, :pass) else return proof_only(true)
+  proof same_texts(next, other, viewer)
+  a.tick(now)
+  b.tick(now)
+  prove identical(a.game, some(next)) and identical(b.game, some(other))
+  prove a.outbox_of(viewer) == b.outbox_of(viewer)
+  prove a.clock == b.clock
+  proof_only(a.looks_like(b, viewer))
+}
