@@ -111,6 +111,7 @@ expect parse("answer the miller's goat fell in the moat") fails Misuse { .. }
 expect parse("join") fails Misuse { .. }
 expect parse("join ann:") fails Misuse { .. }
 expect parse("join élan") fails Misuse { .. }
+expect parse("join abcdefghijklmn42") == :join("Abcdefghijklmn42", "Tavern")
 expect parse("join abcdefghijklmnopq") fails Misuse { .. }
 
 test "any bytes are a command or a misuse" (line: List<u8>) {

@@ -32,6 +32,16 @@ fn Game.pass_to_the_end(edit self) -> List<Text> {
   names
 }
 
+// The goat ends up in the moat with the coat. These players leave just before the end.
+pub fn finished_game(leavers: [Text]) -> Game {
+  var game = sample_game(2)
+  _ = game.offer("Ann", read_line(goat_in_moat))
+  game.answer("Bob", 1, read_line(goat_takes_coat))
+  for name in leavers { game.leave(name) }
+  _ = game.pass_to_the_end()
+  game
+}
+
 fn Game.winner_names(self) -> List<Text> { @winners().map(player => player.name) }
 
 test "a line waits, for as long as it takes, and happens when it's answered" {

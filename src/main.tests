@@ -56,6 +56,17 @@ test "a bad line gets advice, before and after joining" with scenarios {
   })
 }
 
+test "a command may have 256 bytes, and no more" with scenarios {
+  with_server(() => {
+    _ = receive("ann")
+    for _ in 0..2 {
+      expect send("ann", "words".pad_end(256) + "\n").starts_with("Cards for everyone")
+      expect send("ann", "words".pad_end(257) + "\n").starts_with("! That's too long.")
+      _ = send("ann", "join ann\n")
+    }
+  })
+}
+
 test "of seven who join at once, six get a seat" with scenarios {
   with_server(() => {
     replies = simulate(only: [], () => tasks.map_index(7, i => send("p{i}", "join p{i}\n")))
@@ -287,6 +298,17 @@ test "a slow player is warned and then passed, however much they look around" wi
   })
 }
 
+test "--turn-time sets the clock, and a short turn has no warning" with scenarios {
+  settings: List<Text> = ["--listen", "127.0.0.1:8090", "--seed", "1", "--turn-time", "20s"]
+  scenarios.run(main, settings: settings, () => {
+    start_game()
+    wait(15s)
+    expect receive("bob") == ""
+    wait(5s)
+    expect receive("bob").starts_with("Bob is out of time.\n")
+  })
+}
+
 test "an answer starts the clock again" with scenarios {
   with_server(() => {
     start_game()
@@ -312,5 +334,23 @@ test "a client that never joins is let go" with scenarios {
     _ = receive("ann")
     wait(11m)
     expect receive("ann") == "! You've been quiet too long. Farewell.\n"
+  })
+}
+
+test "a player who stops reading is disconnected, and the room goes on" with scenarios {
+  with_server(() => {
+    _ = send("ann", "join ann\n")
+    _ = send("bob", "join bob\n")
+
+    // Each visit sends both players about 100 bytes, and only Bob reads them.
+    var heard = ""
+    for visit in 0..2000 {
+      _ = send("visitor{visit}", "join abcdefghijklmnop\nquit\n")
+      heard = receive("bob")
+      if heard.contains("Ann has left.") { break }
+    }
+
+    expect heard.contains("Ann has left.")
+    expect send("cy", "join cy\n").ends_with("Here now: Bob and Cy.\n")
   })
 }

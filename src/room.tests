@@ -152,6 +152,40 @@ test "a player's hand leaves no trace in the next player's hint" {
   expect room.first_hint("Ann") == twin.first_hint("Ann")
 }
 
+test "a room's game has the rounds for its size, and shows each player their secrets once" {
+  size = each(2..=6)
+  var room = Room.new("Loft", 1, 3m)
+  for number in 0..size { room.join("P{number}") }
+  room.handle("P0", :start, Clock.monotonic())
+  game = copy room.game else panic("no game began")
+  expect game.players.size == size and game.rounds == if size <= 3 { 5 } else { 4 }
+  for player in game.players {
+    heard = room.take_outbox(player.name).text
+    expect heard.count("Your hand") == 1 and heard.contains(view.of_hand(player.hand))
+    expect heard.contains(view.of_ending(player.ending, game.ballad.village))
+  }
+}
+
+test "when the player in turn leaves, the next has the turn and a whole clock" {
+  var room = started_room(1)
+  players = (room.game else panic("no game began")).players.map(player => player.name)
+  later = Clock.monotonic() + 2m
+  room.leave(players[0], later)
+  expect room.take_outbox(players[1]).text.contains("Your turn.")
+  expect not room.is_due(later + 149s) and room.is_due(later + 150s)
+}
+
+test "each game in a room has a new deal" {
+  var room = started_room(1)
+  first = copy room.game else panic("no game began")
+  while room.game is some(game) {
+    room.handle(game.current_player().name, :pass, Clock.monotonic())
+  }
+
+  room.handle("Ann", :start, Clock.monotonic())
+  expect room.game?.player("Ann") is some(ann) and ann != first.player("Ann")
+}
+
 test "a waiting line is marked once the village has moved on" {
   var marked = 0
   for seed in 0..10 {

@@ -1,4 +1,5 @@
 import ./fixtures { sample_village }
+import ./game { finished_game }
 import ./village { Event }
 
 test "the village shows who holds what, and who is married" {
@@ -43,4 +44,22 @@ test "an ending shows which half is true" {
       [x] the queen is on the green
       [ ] the goat holds the ale
     """
+}
+
+test of_action {
+  :go     => "someone goes to a place"
+  :fall   => "someone (or a thing) lands in a place, dropping all"
+  :seek   => "someone goes to where someone or something is"
+  :summon => "someone brings someone else to them"
+  :grab   => "someone takes a thing that's in the same place"
+  :drop   => "someone puts down a thing that they hold"
+  :wed    => "someone marries someone who's in the same place"
+  :jilt   => "someone ends their marriage to someone"
+}
+
+test "the verdict names every winner, and nobody who left" {
+  expect of_finish(finished_game([])).ends_with("\n\nAnn and Cy win!")
+  expect of_finish(finished_game(["Ann"])).ends_with("\n\nCy wins!")
+  expect of_finish(finished_game(["Bob", "Cy"])).ends_with("\n\nAnn wins!")
+  expect of_finish(finished_game(["Ann", "Cy"])).ends_with("\n\nNobody's ending came true.")
 }
