@@ -28,12 +28,8 @@ proof fn same_next_turn(a: Game, b: Game, turn: Int) {
   claim a.is_over() == b.is_over()
   claim a.is_over() or a.turn == b.turn
 
-  as_many_stay(a.players, b.players)
   prove if a.turn < b.turn { b.players[a.turn % b.players.size].has_left }
   prove if b.turn < a.turn { a.players[b.turn % a.players.size].has_left }
-  prove a.last_turn() == b.last_turn()
-  prove if a.turn < b.turn { a.is_over() }
-  prove if b.turn < a.turn { b.is_over() }
 }
 
 pub type Move = offer(Line) | answer(Int, Line) | pass | leave

@@ -118,7 +118,6 @@ fn meaning(cards: [Card]) -> Event {
 
   var reader = Reader { cards }
   if reader.next_role() is some(:opener) { reader.at += 1 }
-  prove reader.gist() == []
   subject = reader.read_noun()
   _ = reader.skip(:then)
   prove reader.gist() == [:noun(subject)]

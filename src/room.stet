@@ -157,19 +157,7 @@ fn Room.show_the_deal(edit self, game: Game) {
     }
   }
 
-  for seat in 1..game.players.size {
-    invariant identical(self, Room { ..old self, members: @members })
-    invariant every each: Text {
-      if game.players[1..seat].any(player => player.name == each) {
-        @outbox_of(each) == (old self).outbox_of(each)?.with_line(overview(game, each))
-      } else {
-        @outbox_of(each) == (old self).outbox_of(each)
-      }
-    }
-
-    name = game.players[seat].name
-    @tell(name, overview(game, name))
-  }
+  for player in game.players[1..] { @tell(player.name, overview(game, player.name)) }
 }
 
 fn overview(game: Game, name: Str) -> Text {
@@ -363,10 +351,6 @@ fn Room.tell_everyone(edit self, line: Str) {
   }
 
   for edit member in @members { member.outbox.add_line(line) }
-  prove @members.size == old @members.size and every at, was in old @members {
-    @members[at].name == was.name
-      and @members[at].outbox.unsent() == was.outbox.unsent().with_line(line)
-  }
 }
 
 fn Room.position_of(self, name: Str) -> Int {

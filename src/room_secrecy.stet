@@ -49,9 +49,8 @@ pub fn a_question_keeps_secrets(
   proof same_texts(before, b.playing(), viewer)
   a.handle(name, request, now)
   b.handle(name, request, now)
-  prove identical(a.game, some(before)) by { cases request }
-  prove a.outbox_of(viewer) == b.outbox_of(viewer) by { cases request }
-  prove a.looks_like(b, viewer) by { cases request }
+  prove identical(a.game, some(before))
+  prove a.outbox_of(viewer) == b.outbox_of(viewer)
   proof_only(a.looks_like(b, viewer) and identical(a.game, some(before)))
 }
 
@@ -63,15 +62,11 @@ fn Room.make(edit self, name: Text, move: Move, now: MonotonicTime) {
       :refused(_) => identical(@game, old @game)
       :made(next) => if next.is_over() { @game is none } else { identical(@game, some(next)) }
     }
-  } by {
-    cases move
   }
 
-  claim identical(self, Room { ..old self, members: @members, game: @game, clock: @clock }) by {
-    cases move
-  }
+  claim identical(self, Room { ..old self, members: @members, game: @game, clock: @clock })
 
-  claim if old @game is not none { @has_wound(old @clock, now) } by { cases move }
+  claim if old @game is not none { @has_wound(old @clock, now) }
 
   match move {
     :offer(line) => @handle(name, :say(line), now)
@@ -100,17 +95,14 @@ pub fn a_refusal_keeps_secrets(
   proof game.a_refusal_keeps_secrets(before, twin, viewer, move)
   spec unheard = a.outbox_of(viewer)
   a.make(name, move, now)
-  prove identical(a.game, some(before))
   if name != viewer {
-    prove a.outbox_of(viewer) == unheard by { cases move }
+    prove a.outbox_of(viewer) == unheard
     return proof_only(a.outbox_of(viewer) == unheard and identical(a.game, some(before)))
   }
 
   prove outcome is :refused(same) and identical(same, refusal)
   b.make(name, move, now)
-  prove identical(b.game, some(twin))
-  prove a.outbox_of(viewer) == b.outbox_of(viewer) by { cases move }
-  prove a.clock == b.clock and identical(a.rng, b.rng)
+  prove a.outbox_of(viewer) == b.outbox_of(viewer)
   proof_only(a.looks_like(b, viewer) and identical(a.game, some(before)))
 }
 
@@ -145,13 +137,11 @@ pub fn a_pass_keeps_secrets(
   claim result
 
   (next, other) = goes_on(a, b, viewer, name, :pass) else return proof_only(true)
-  proof same_texts(a.playing(), b.playing(), viewer)
   a.make(name, :pass, now)
   b.make(name, :pass, now)
   prove identical(a.game, some(next)) and identical(b.game, some(other))
   proof same_texts(next, other, viewer)
   prove a.outbox_of(viewer) == b.outbox_of(viewer)
-  prove a.clock == b.clock
   proof_only(a.looks_like(b, viewer))
 }
 
@@ -172,8 +162,6 @@ pub fn an_offer_keeps_secrets(
   b.make(name, :offer(line), now)
   prove identical(a.game, some(next)) and identical(b.game, some(other))
   proof same_texts(next, other, viewer)
-  prove a.outbox_of(viewer) == b.outbox_of(viewer)
-  prove a.clock == b.clock
   proof_only(a.looks_like(b, viewer))
 }
 
@@ -190,13 +178,10 @@ pub fn an_answer_keeps_secrets(
   claim result
 
   (next, other) = goes_on(a, b, viewer, name, :answer(number, line)) else return proof_only(true)
-  proof same_texts(a.playing(), b.playing(), viewer)
   a.make(name, :answer(number, line), now)
   b.make(name, :answer(number, line), now)
-  prove identical(a.game, some(next)) and identical(b.game, some(other))
   proof same_texts(next, other, viewer)
   prove a.outbox_of(viewer) == b.outbox_of(viewer)
-  prove a.clock == b.clock
   proof_only(a.looks_like(b, viewer))
 }
 
@@ -211,13 +196,11 @@ pub fn leaving_keeps_secrets(
   claim result
 
   (next, other) = goes_on(a, b, viewer, name, :leave) else return proof_only(true)
-  proof same_texts(a.playing(), b.playing(), viewer)
   a.make(name, :leave, now)
   b.make(name, :leave, now)
   prove identical(a.game, some(next)) and identical(b.game, some(other))
   proof same_texts(next, other, viewer)
   prove a.outbox_of(viewer) == b.outbox_of(viewer)
-  prove a.clock == b.clock
   proof_only(a.looks_like(b, viewer))
 }
 
