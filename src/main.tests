@@ -354,3 +354,30 @@ test "a player who stops reading is disconnected, and the room goes on" with sce
     expect send("cy", "join cy\n").ends_with("Here now: Bob and Cy.\n")
   })
 }
+
+test "a player who falls far behind is told so, and disconnected" with scenarios {
+  with_server(() => {
+    _ = send("ann", "join ann\n")
+
+    // Each visit sends Ann a whole game, of about 3 KB.
+    for visit in 0..80 { _ = send("visitor{visit}", "join bob\nstart\nquit\n") }
+    reply = write_bytes("ann", "", 1s)
+    expect reply.bytes().ends_with("! You fell too far behind.\n") and reply.is_closed()
+  })
+}
+
+test "a room is forgotten when its last player leaves" with scenarios {
+  with_server(() => {
+    // With a fixed seed, only a new room deals the first game's cards again.
+    var hands = List<Text>()
+    for _ in 0..2 {
+      start_game()
+      hands.push(send("ann", "hand\n"))
+      close("ann")
+      close("bob")
+      wait(1s)
+    }
+
+    expect hands[0].starts_with("Your hand") and hands[1] == hands[0]
+  })
+}
