@@ -191,6 +191,7 @@ pub fn Game.offer(edit self, name: Str, line: Line) -> Int fails Refusal {
       == old @waiting + [WaitingLine { number: result, signed: SignedLine { author: name, line } }]
   }
 
+  claim if succeeds { result > old @lines_offered }
   claim if succeeds { @has_spent(old self, line) and @has_moved_on_from(old @turn) }
   claim if fails { identical(self, old self) }
 
