@@ -19,6 +19,7 @@
 5. Every line in the ballad keeps the meter, and was made from cards that its player could use.
 6. Nobody is told my ending or my hand while the game goes on.
 7. I win exactly when I've stayed to the end and my ending has come true.
+8. What happens is what the line says, and nothing else in the village changes.
 
 ## Other rules
 - A name is 1 to 16 ASCII letters or digits. Case is ignored in names, commands and lines, and so
@@ -35,7 +36,7 @@
   may have several waiting. Those still waiting at the end never happen.
 - Animals act as people do, and anyone may marry anyone. Taking a thing works whether it lies there
   or is held by someone there. A divorce works from any distance.
-- "Miller" ends on a weak syllable, so it can't end a line.
+- "Miller" ends on a weak syllable, so it only scans as the first name in a line.
 - The clock starts again after an answer. A player is warned 30 seconds before it runs out, and then
   passes.
 - Quitting or losing the connection leaves the game for good, and that player can't win. If only one
