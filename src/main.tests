@@ -93,6 +93,23 @@ fn start_game() {
   expect receive("ann").contains("== Round 1 of 5: Bob's turn ==")
 }
 
+test "a shutdown doesn't say that a player has left, or read out a verdict" with scenarios {
+  with_server(() => {
+    start_game()
+    _ = receive("bob")
+
+    // Bob is partway through a command, so his connection outlasts Ann's.
+    _ = send("bob", "lin")
+    (_, heard) = tasks.all(send_sigterm, () => {
+      wait(100ms)
+      _ = send("ann", "lines\n")
+      send("bob", "es\n")
+    })
+
+    expect heard == "No line is waiting for an answer.\n! The server is closing.\n"
+  })
+}
+
 test "a game needs a room and two players, and then closes the room" with scenarios {
   with_server(() => {
     expect send("cy", "start\n").ends_with("! Sit down first. Type: join NAME\n")
