@@ -1,7 +1,7 @@
 // These tests run the real main on a simulated network and clock, so a wait takes no time and a
 // race can be repeated.
 import tasks
-import server/scenarios { checkpoint, close, send_sigterm, wait, write_bytes }
+import server/scenarios { checkpoint, close, send_sigterm, wait, write_bytes, write_bytes_until }
 import ./fixtures { read_line }
 
 const welcome = "Welcome to The Couplet Comes True. Type join NAME to sit down, or help.\n"
@@ -107,6 +107,34 @@ test "a shutdown doesn't say that a player has left, or read out a verdict" with
     })
 
     expect heard == "No line is waiting for an answer.\n! The server is closing.\n"
+  })
+}
+
+// What a player sends before a shutdown begins, and while it goes on.
+table Activity | before: Str | during: Str {
+  idle         | ""          | ""
+  asking       | ""          | "lines\n"
+  typing       | "lin"       | "es\n"
+  stalled      | "lin"       | ""
+}
+
+test "whatever players are doing, a shutdown tells them only that it's closing" with scenarios {
+  set_time_limit(120s)
+  players = ["ann", "bob", "cy"].map(name => (name, each(Activity.all)))
+  with_server(() => {
+    for (name, _) in players { _ = send(name, "join {name}\n") }
+    _ = send("ann", "start\n")
+    for (name, activity) in players { _ = send(name, activity.before) }
+
+    (_, heard) = tasks.all(send_sigterm, () => tasks.map_index(players.size, at => {
+      (name, activity) = players[at]
+      wait(100ms * (at + 1))
+      write_bytes_until(name, activity.during, 5s, reply => reply.is_closed()).bytes().utf8_lossy()
+    }))
+
+    for text in heard {
+      expect text.trim_prefix("No line is waiting for an answer.\n") == "! The server is closing.\n"
+    }
   })
 }
 
