@@ -42,6 +42,8 @@
 - Quitting or losing the connection leaves the game for good, and that player can't win. If only one
   player is left, the ballad is finished as it stands. If the opener has left, nobody has the last
   word.
+- A shutdown abandons the games that are under way, with no verdict. Once it has begun, nobody is
+  said to have left.
 - Every refusal starts with `!`, and leaves the connection open. A command is at most 256 bytes.
 - A client is disconnected if it's silent for 10 minutes before joining, falls 64 KB behind in
   reading, or reads nothing for a minute while the server waits to send.

@@ -2,6 +2,7 @@
 // rooms stay as they were and the other connections carry on.
 import shared_state { SharedState, Table, Visitor }
 import tasks
+import server/listener
 import ./command { Name, Request }
 import ./room { Outbox, Room }
 
@@ -32,6 +33,10 @@ pub fn join(room: Name, player: Name) -> Seat {
 }
 
 fn leave(name: Name, player: Name) {
+  // A shutdown closes connections one by one. Their players haven't left, so it mustn't finish a
+  // game in favor of whoever is closed last.
+  if listener.is_draining() { return }
+
   shared_state.change(Shared, (state, tx) => {
     edit room = state.rooms.get_to_edit(name) else return
     room.leave(player, Clock.monotonic())
