@@ -116,6 +116,19 @@ test "spelling ignores case and punctuation" {
   expect spell("the goat fell") fails UnknownWord { word: "fell" }
 }
 
+test "dashes, brackets and a phone's quotation marks are ignored too" {
+  typed = each(
+    "the miller's goat - poor thing",
+    "the miller's goat (poor thing)",
+    "the miller's goat—poor thing…",
+    "“the miller’s goat, poor thing”",
+    "'the miller's goat, poor thing'",
+    "the millers goat, poor thing",
+  )
+
+  expect spell(typed).map(each => Text(each.text())) == ["the", "miller's", "goat", "poor thing"]
+}
+
 test "any text is spelled or has an unknown word" (text: Text) {
   _ = spell(text) catch _ {}
 }
