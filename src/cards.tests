@@ -1,3 +1,5 @@
+import unicode
+
 fn card(text: Str) -> Card {
   [only] = spell(text) else panic("{text} isn't one card")
   only
@@ -127,6 +129,20 @@ test "dashes, brackets and a phone's quotation marks are ignored too" {
   )
 
   expect spell(typed).map(each => Text(each.text())) == ["the", "miller's", "goat", "poor thing"]
+}
+
+test "no punctuation mark changes the cards, whichever word it stands beside" {
+  words = "and then the miller's goat fell in the moat".words().list()
+  plain = spell(words.join(" "))
+  expect plain.size == 7
+  for code in u32(0)..0x1_0000 {
+    mark = Char.of(code) else continue
+    is_ascii_mark = mark is '!'..='/' | ':'..='@' | '['..='`' | '{'..='~'
+    if not is_ascii_mark and not unicode.category(mark).label.starts_with("P") { continue }
+    for gap in ["{mark} ", " {mark}", " {mark} "] {
+      expect spell("{mark}{words.join(gap)}{mark}") == plain
+    }
+  }
 }
 
 test "any text is spelled or has an unknown word" (text: Text) {
