@@ -1,5 +1,6 @@
 // The word cards. A card has one mark for each syllable: `/` is stressed, `x` is unstressed, and
 // `?` can be either. A card that can end a line also has a rhyme sound.
+import unicode
 import ./village { Being, Place, Thing }
 
 pub type Sound = oat | ing | een | aid | ail | ill | iller
@@ -152,21 +153,30 @@ pub fn all_cards() -> List<Card> {
 
 pub data UnknownWord { word: Text }
 
-const separators = ascii_set(" \t,.;:!?\"")
+// Punctuation separates words, but for an apostrophe, which is dropped.
+fn plain_words(text: Str) -> List<Text> {
+  plain = text.lower_ascii().replace("’", "").replace("'", "")
+  unicode
+    .split_where(plain, char => char.is_space() or unicode.is_punctuation_or_symbol(char))
+    .filter(word => word != "")
+    .map(word => Text(word))
+}
+
+data Spelling { card: Card, words: List<Text> }
+
+const spellings: List<Spelling> =
+  all_cards().map(card => Spelling { card, words: plain_words(card.text()) })
 
 // Finds the cards that spell out a player's text, ignoring case and punctuation. Where several
 // cards fit, as "poor" and "poor thing" may, it takes the longest.
 pub fn spell(text: Str) -> List<Card> {
-  plain = text.lower_ascii().replace("’", "'")
-  words = plain.split_in(separators).filter(word => word != "")
-  deck = all_cards()
+  words = plain_words(text)
   var cards = List<Card>(), at = 0
   while at < words.size {
-    rest = words[at..].join(" ") + " "
-    card = deck.filter(each => rest.starts_with("{each.text()} ")).max_by(each => each.text().size)
-      else fail UnknownWord { word: words[at] }
-    cards.push(card)
-    at += card.text().words().count()
+    fitting = spellings.filter(each => words[at..].first_items(each.words.size) == each.words)
+    longest = fitting.max_by(each => each.words.size) else fail UnknownWord { word: words[at] }
+    cards.push(longest.card)
+    at += longest.words.size
   }
 
   cards
