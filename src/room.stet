@@ -15,6 +15,7 @@ import ./village { Village }
 const max_players = 6
 const warning_time = 30s
 const max_outbox_size = 64 << 10  // A player who falls further behind than this is disconnected.
+const game_under_way = "A game is under way in that room. Try another: join NAME ROOM"
 const too_far_behind = "! You fell too far behind.\n"
 
 // If `is_last` is set, the player's connection ends after this text.
@@ -52,10 +53,10 @@ pub fn Room.join(edit self, name: Name) {
   // Nobody slips into a game, even under the name of a player who has left it.
   claim if old @game is not none { fails and identical(self, old self) }
 
-  if @game is not none {
-    fail Refused { reason: "A game is under way in that room. Try another: join NAME ROOM" }
-  }
+  // Nor are they told anything about it, or a player could peek from a second connection.
+  claim if old @game is not none { fails Refused(refused) and refused.reason == game_under_way }
 
+  if @game is not none { fail Refused { reason: game_under_way } }
   if @members.any(member => member.name == name) {
     fail Refused { reason: "Somebody in that room is already called {name}." }
   }

@@ -233,7 +233,27 @@ pub fn the_deal_keeps_secrets(
   proof_only(a.looks_like(b, viewer))
 }
 
-// Nor does a warning give anything away, or a pass that's made for a player who's out of time.
+// A request that starts a game sends nothing but that deal.
+pub fn a_start_only_deals(
+  take a: Room,
+  viewer: Text,
+  name: Text,
+  request: Request,
+  now: MonotonicTime,
+) -> ProofOnly<Bool> {
+  proved require a.game is none
+  claim result
+
+  var b = copy a
+  a.handle(name, request, now)
+  dealt = a.game else return proof_only(true)
+  b.rng = a.rng
+  b.begin(dealt)
+  prove a.outbox_of(viewer) == b.outbox_of(viewer)
+  proof_only(a.outbox_of(viewer) == b.outbox_of(viewer))
+}
+
+// A warning gives nothing away, and nor does a pass that's made for a player who's out of time.
 pub fn the_clock_keeps_secrets(
   take a: Room,
   take b: Room,
