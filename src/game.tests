@@ -114,6 +114,24 @@ test "anyone may be the one to open" {
   expect Set.of(openers).size == 3
 }
 
+// The secrecy proofs would still hold if everyone were dealt the same, and so knew it.
+test "two players' secrets match no more often than chance would have it" {
+  names: List<Text> = ["Ann", "Bob", "Cy", "Dee", "Eve", "Flo"]
+  var pairs = List<(Player, Player)>()
+  for seed in 0..600 {
+    players = Game.new(names, 1, seed).players
+    for seat, player in players {
+      for other in players[..seat] { pairs.push((player, other)) }
+    }
+  }
+
+  // Of 9,000 pairs, chance gives 1,500 the same traveler or destination, and 150 the same fortune.
+  expect 1350 <= pairs.count(((a, b)) => a.ending.traveler == b.ending.traveler) <= 1650
+  expect 1350 <= pairs.count(((a, b)) => a.ending.destination == b.ending.destination) <= 1650
+  expect 100 <= pairs.count(((a, b)) => a.ending.fortune == b.ending.fortune) <= 200
+  expect pairs.all(((a, b)) => Set.of(a.hand.phrases) != Set.of(b.hand.phrases))
+}
+
 test "a pass brings a whole new hand" {
   var game = sample_game(2)
   game.pass("Ann")

@@ -27,7 +27,9 @@ fn Client.next_line(edit self) -> Text {
 // Plays whatever `hint` suggests, and returns the finished ballad with its verdict.
 fn play(port: net.Port, player: Int) -> Text {
   var client = Client { socket: net.connect("127.0.0.1", port) }
-  name = "P{player.zero_pad(15)}"
+
+  // Every room has the same names, so that only the deal sets their ballads apart.
+  name = "P{(player % room_size).zero_pad(15)}"
   client.send("join {name} room{player / room_size}")
   loop {
     line = client.next_line()
