@@ -155,6 +155,13 @@ test "leaving passes the turn on, and ends the game if only one is left" {
   expect game.is_over()
 }
 
+test "a game of any size goes on for as long as two players stay" {
+  names: List<Text> = List.filled_by(each(2..=6), number => "P{number}")
+  var game = Game.new(names, 2, 1)
+  for name in names[2..] { game.leave(name) }
+  expect game.pass_to_the_end().count(name => name == "P0") >= 2
+}
+
 // The same game, but for one player's hand and ending.
 pub fn with_secrets(take game: Game, seat: Int, hand: Hand, ending: Ending) -> Game {
   game.players[seat] = Player { ..game.players[seat], hand, ending }

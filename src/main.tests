@@ -354,6 +354,19 @@ test "--turn-time sets the clock, and a short turn has no warning" with scenario
   })
 }
 
+test "every room's clock runs out on time, however many are due at once" with scenarios {
+  with_server(() => {
+    _ = tasks.map_index(10, room => {
+      _ = send("ann{room}", "join ann room{room}\n")
+      send("bob{room}", "join bob room{room}\nstart\n")
+    })
+
+    wait(182s)
+    heard = tasks.map_index(10, room => write_bytes("ann{room}", "", 10ms).bytes().utf8_lossy())
+    expect heard.all(text => text.contains("Bob is out of time.\n"))
+  })
+}
+
 test "an answer starts the clock again" with scenarios {
   with_server(() => {
     start_game()

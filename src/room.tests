@@ -51,6 +51,62 @@ test "players who type what hint says are never refused, and finish the game" (s
   }
 }
 
+data Said { number: Int, author: Text, line: Line }
+
+// Whether some row of the text has this start and this part, ignoring its padding.
+fn has_row(text: Str, start: Str, part: Str) -> Bool {
+  text.lines()
+    .map(row => row.words().list().join(" "))
+    .any(row => { row.starts_with(start) and row.contains(part) })
+}
+
+// The test keeps its own record of what was played, and doesn't look up the game's.
+test "everyone is told each line and couplet, and can ask how things stand" (seed: Int) {
+  var room = started_room(seed), waiting = List<Said>(), sung = List<Said>(), offers = 0
+  var village = (room.game else panic("no game began")).ballad.village
+  while room.game?.current_player() is some(player) {
+    mover = copy player.name
+    :play(move) = command.parse(room.first_hint(mover)) else panic("a hint isn't a request")
+    room.handle(mover, move, Clock.monotonic())
+    news = Who.all.map(who => room.take_outbox(who.called()).text)
+    match move {
+      :say(line) => {
+        offers += 1
+        waiting.push(Said { number: offers, author: mover, line })
+        expect news.all(text => text.contains("{mover} says line {offers}: {line.text()}...\n"))
+      }
+      :answer(number, line) => {
+        at = waiting.find_where(each => each.number == number) else panic("no such line was said")
+        first = waiting.remove(at)
+        sung.append([first, Said { number, author: mover, line }])
+        village = village.after(first.line.event)?.after(line.event) else panic("it can't happen")
+        for text in news {
+          expect has_row(text, "{first.line.text()},", first.author)
+          expect has_row(text, "{line.text()}.", mover)
+          expect text.contains(view.of_village(village))
+        }
+      }
+      else => expect news.all(text => text.contains("{mover} passes.\n"))
+    }
+
+    if room.game is none { return }
+    for who in Who.all {
+      expect room.type_in(who.called(), "look") == view.of_village(village) + "\n"
+
+      rows = room.type_in(who.called(), "lines").lines()[1..].map(row => Text(row))
+      expect rows.size == waiting.size
+      for at, said in waiting {
+        expect has_row(rows[at], "{said.number}. ", "{said.line.text()} {said.author}")
+      }
+
+      ballad = room.type_in(who.called(), "ballad")
+      verses = ballad.lines()[1..].filter(row => row != "")
+      expect verses.size == sung.size
+      for at, said in sung { expect has_row(verses[at], said.line.text(), said.author) }
+    }
+  }
+}
+
 test "until the end, nobody hears a hand or an ending but their own" (
   seed: Int,
   steps: List<(Who, Step)>,
