@@ -132,3 +132,18 @@ test "a sentence that makes sense is a line exactly when it scans, and is writte
 
   expect lines > 0
 }
+
+// An ending is only fair if the events that lead to it can be put into verse. None needs these
+// exceptions, since the miller can do the following or the wedding himself.
+test "every event can be said in meter, but for a few with the miller" {
+  set_time_limit(120s)
+  action = each(Action.all)
+  verbs = Phrase.all.filter(phrase => phrase.role == :verb(action))
+  for subject in cards.all_nouns() {
+    for object in cards.all_nouns() {
+      event = event_of(subject, action, object) else continue
+      can_be_said = verbs.any(verb => paddings(subject, verb, object).any(each => scans(each)))
+      expect can_be_said == (object != :being(:miller) and event != :drop(:miller, :tureen))
+    }
+  }
+}
