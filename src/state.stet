@@ -38,7 +38,7 @@ fn leave(name: Name, player: Name) {
   if listener.is_draining() { return }
 
   shared_state.change(Shared, (state, tx) => {
-    edit room = state.rooms.get_to_edit(name) else return
+    edit room = state.rooms.at_to_edit(name)
     room.leave(player, Clock.monotonic())
     if room.is_empty() { state.rooms.remove(name) }
     tx.wake_all(news_of(name))
