@@ -8,7 +8,18 @@
 - **Can nobody win?** Yes. The winners are those whose ending is true when the ballad is finished,
   which may be everybody or nobody.
 - **Are all the cards dealt?** No. The village's names lie face up for everyone, or few hands could
-  say anything about their owner's ending. Only the cards that can end a line show a rhyme sound.
+  say anything about their owner's ending. Only names and closers show a rhyme sound.
+- **Should a room keep strangers out?** It doesn't. Between games anyone can join and `start`, or
+  hold a seat for ever without playing. By coming and going hundreds of times, they can push a
+  player on a slow link 64 KB behind, who is then disconnected. The alternative is a password for a
+  room, or limits on idle seats and on how often one address joins.
+- **Must the deal stand up to a determined cheat?** Today a room's deals all follow from one random
+  64-bit seed, by a generator that isn't cryptographic. Trying every seed would take one core about
+  10,000 years. The alternative is a cryptographic generator, which would change what `--seed`
+  deals.
+- **Should all endings be as easy?** They aren't. Simulated players who have to get someone the
+  tureen win about 20% of three-player games, and the others about 40%. The alternative is to leave
+  the tureen out of endings.
 
 ## Rules that must always hold
 1. Nothing happens in the village until another player answers a line in rhyme.
@@ -23,7 +34,7 @@
 
 ## Other rules
 - A name is 1 to 16 ASCII letters or digits. Case is ignored in names, commands and lines, and so
-  is punctuation in a line. Two players in one room can't share a name.
+  are punctuation and symbols in a line. Two players in one room can't share a name.
 - The default room is Tavern. Nobody can join a room while its game is under way.
 - The order of play is random. After a game, its players stay in the room and can start another.
 - An ending has two halves, which must both be true: somebody is in a place, and somebody holds a
@@ -39,8 +50,8 @@
 - "Miller" ends on a weak syllable, so it only scans as the first name in a line.
 - "Tureen" begins on a weak syllable, so it only scans after "old" or "poor". No line has room for
   the miller to put it down.
-- The clock starts again after an answer. A player is warned 30 seconds before it runs out, and then
-  passes.
+- The clock starts again after an answer. A player is warned 30 seconds before it runs out, if a
+  move has longer than that, and then passes.
 - Quitting or losing the connection leaves the game for good, and that player can't win. If only one
   player is left, the ballad is finished as it stands. If the opener has left, nobody has the last
   word.
