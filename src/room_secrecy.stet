@@ -157,10 +157,8 @@ pub fn an_offer_keeps_secrets(
   claim result
 
   (next, other) = goes_on(a, b, viewer, name, :offer(line)) else return proof_only(true)
-  proof same_texts(a.playing(), b.playing(), viewer)
   a.make(name, :offer(line), now)
   b.make(name, :offer(line), now)
-  prove identical(a.game, some(next)) and identical(b.game, some(other))
   proof same_texts(next, other, viewer)
   proof_only(a.looks_like(b, viewer))
 }
@@ -181,7 +179,6 @@ pub fn an_answer_keeps_secrets(
   a.make(name, :answer(number, line), now)
   b.make(name, :answer(number, line), now)
   proof same_texts(next, other, viewer)
-  prove a.outbox_of(viewer) == b.outbox_of(viewer)
   proof_only(a.looks_like(b, viewer))
 }
 
@@ -247,9 +244,8 @@ pub fn a_start_only_deals(
   var b = copy a
   a.handle(name, request, now)
   dealt = a.game else return proof_only(true)
-  b.rng = a.rng
+  b.rng = a.rng  // Dealing took a number from it.
   b.begin(dealt)
-  prove a.outbox_of(viewer) == b.outbox_of(viewer)
   proof_only(a.outbox_of(viewer) == b.outbox_of(viewer))
 }
 
