@@ -1,25 +1,7 @@
 # Notes
 
 ## Open questions about the spec
-- **Which meter?** The spec gives one line, "the miller's goat fell in the moat". Every line has its
-  meter: eight syllables, going da-DUM four times.
-- **Are there turns, and when is the ballad finished?** The spec doesn't say. Players take turns for
-  a fixed number of rounds, so the fastest typist doesn't win and nobody can hold up the ending.
-- **Can nobody win?** Yes. The winners are those whose ending is true when the ballad is finished,
-  which may be everybody or nobody.
-- **Are all the cards dealt?** No. The village's names lie face up for everyone, or few hands could
-  say anything about their owner's ending. Only names and closers show a rhyme sound.
-- **Should a room keep strangers out?** It doesn't. Between games anyone can join and `start`, or
-  hold a seat for ever without playing. By coming and going hundreds of times, they can push a
-  player on a slow link 64 KB behind, who is then disconnected. The alternative is a password for a
-  room, or limits on idle seats and on how often one address joins.
-- **Must the deal stand up to a determined cheat?** Today a room's deals all follow from one random
-  64-bit seed, by a generator that isn't cryptographic. Trying every seed would take one core about
-  10,000 years. The alternative is a cryptographic generator, which would change what `--seed`
-  deals.
-- **Should all endings be as easy?** They aren't. Simulated players who have to get someone the
-  tureen win about 20% of three-player games, and the others about 40%. The alternative is to leave
-  the tureen out of endings.
+None.
 
 ## Rules that must always hold
 1. Nothing happens in the village until another player answers a line in rhyme.
@@ -31,14 +13,19 @@
 6. Nobody is told my ending or my hand while the game goes on.
 7. I win exactly when I've stayed to the end and my ending has come true.
 8. What happens is what the line says, and nothing else in the village changes.
+9. A bard never peeks: what it chooses doesn't depend on anybody else's hand or ending.
+10. Every rule of play that binds a person binds a bard. Its hand and ending are as secret as a
+    person's, though its moves may hint at them as anyone's do.
 
 ## Other rules
 - A name is 1 to 16 ASCII letters or digits. Case is ignored in names, commands and lines, and so
   are punctuation and symbols in a line. Two players in one room can't share a name.
-- The default room is Tavern. Nobody can join a room while its game is under way.
+- The default room is Tavern. Nobody can join a room while its game is under way. Between games
+  anyone can, and may `start` or hold a seat for ever, since rooms have no passwords.
 - The order of play is random. After a game, its players stay in the room and can start another.
 - An ending has two halves, which must both be true: somebody is in a place, and somebody holds a
-  thing or is married to somebody. Neither is true at first. Two players' endings may clash.
+  thing or is married to somebody. Neither is true at first. Two players' endings may clash, and
+  they needn't be equally easy. Everybody may win, or nobody.
 - A hand always has six verbs, one opener, two describers and two closers. A name may have more than
   one describer.
 - A line has to be possible when it's said, and again when it's answered. An event that would change
@@ -54,9 +41,32 @@
   move has longer than that, and then passes.
 - Quitting or losing the connection leaves the game for good, and that player can't win. If only one
   player is left, the ballad is finished as it stands. If the opener has left, nobody has the last
-  word.
+  word. When the last person leaves, the room goes, with its bards and its game.
 - A shutdown abandons the games that are under way, with no verdict. Once it has begun, nobody is
-  said to have left.
+  said to have left, and the clocks stop, so no bard moves.
 - Every refusal starts with `!`, and leaves the connection open. A command is at most 256 bytes.
 - A client is disconnected if it's silent for 10 minutes before joining, falls 64 KB behind in
   reading, or reads nothing for a minute while the server waits to send.
+
+### Bards
+- `invite` and `dismiss NAME` are refused during a game and before joining. So are inviting into a
+  full room, and dismissing anyone but a bard in that room.
+- A bard takes the first of Lark, Wren, Finch, Robin, Thrush and Linnet that nobody in the room has.
+  It's shown as "Lark (bard)" when it comes and goes, in "Here now", in the order of play and above
+  its revealed ending. Everywhere else it's "Lark".
+- Bards count toward the 2 to 6 players and the number of rounds, and stay for the next game.
+  `--seed` deals to them as it would to people who had joined in that order, in later games too.
+- A person who joins a full room between games takes the seat of the bard invited last, if there is
+  one, and is last in the order of joining. A refused join removes nobody.
+- A bard rates a village 2 for each half of its ending that's true, and 1 if the second half is
+  false but its two names are in the same place. A held thing is where its holder is.
+- In its turn it plays the legal answer whose couplet leaves the highest rating, unless that's below
+  the present one. Ties go to a person's line, even if they've left, and then to the oldest line.
+- Then it says the legal line that would leave the highest rating if it alone happened, or passes if
+  there's none or that's below the present rating. With the last word, it only answers or passes.
+  Other ties are drawn at random.
+- Each move of a bard's comes one to three seconds after the game's previous move, or its start.
+  Leaving in your own turn counts as a move, and no other command hurries or delays a bard. It never
+  runs out of time.
+- With 200 rooms playing, each of one person and five bards, a `look` is answered within a quarter
+  of a second.
