@@ -1,5 +1,6 @@
 // What the tests of several modules share.
-import ./cards
+import ./cards { Card }
+import ./hand { Hand }
 import ./line { Line }
 import ./village { Village }
 
@@ -14,3 +15,35 @@ pub fn sample_village() -> Village {
 }
 
 pub fn read_line(text: Str) -> Line { Line.of(cards.spell(text)) }
+
+// Every line that a person could type with this hand. It lays down any card that keeps the beat,
+// and lets `Line.of` judge the result, so it shares nothing with the search in hint.stet.
+pub fn every_line(hand: Hand) -> List<Line> {
+  deck = cards.all_cards().filter(card => card is not :phrase(phrase) or hand.phrases.has(phrase))
+  lines_from([], deck).filter(each => hand.missing_for(each) is none)
+}
+
+fn lines_from(start: [Card], deck: [Card]) -> List<Line> {
+  marks = line.marks_of(start)
+  for at, mark in marks {
+    if at >= 8 or mark == (if at % 2 == 0 { '/' } else { 'x' }) { return [] }
+  }
+
+  if marks.size == 8 {
+    return [Line.of(start) catch _ { return [] }]
+  }
+
+  deck.filter(card => may_follow(start, card)).flat_map(card => lines_from(start + [card], deck))
+}
+
+// This only saves time. A line has two names, each just after "the" or a describer, and a verb.
+fn may_follow(start: [Card], card: Card) -> Bool {
+  names = start.count(each => each is :noun(_))
+  is_naming = start.last() is some(last) and (last is :the or has_role(last, :describer))
+  if card is :noun(_) or has_role(card, :describer) { return is_naming and names < 2 }
+  not is_naming and (names == 1 or card is not :phrase(phrase) or phrase.role is not :verb(_))
+}
+
+fn has_role(card: Card, role: cards.Role) -> Bool {
+  card is :phrase(phrase) and phrase.role == role
+}

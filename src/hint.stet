@@ -7,7 +7,7 @@ import ./line { Line, event_of }
 import ./village { Event, Village }
 
 // A line's meaning and rhyme, before it's padded to fit the meter.
-data Sketch { subject: Noun, verb: Phrase, object: Noun, closer: Phrase?, event: Event }
+pub data Sketch { subject: Noun, verb: Phrase, object: Noun, closer: Phrase?, event: Event }
 
 pub fn line_to_offer(hand: Hand, village: Village, edit rng: Rng) -> Line? {
   for sketch in shuffled_sketches(hand, edit rng) {
@@ -32,7 +32,7 @@ pub fn answer_to(
   none
 }
 
-fn shuffled_sketches(hand: Hand, edit rng: Rng) -> List<Sketch> {
+pub fn shuffled_sketches(hand: Hand, edit rng: Rng) -> List<Sketch> {
   nouns = cards.all_nouns()
   closers = optional(hand.phrases.filter(phrase => phrase.role is :closer(_)))
   var sketches = List<Sketch>()
@@ -61,7 +61,7 @@ fn optional(phrases: [Phrase]) -> List<Phrase?> {
 
 fn Sketch.can_happen_in(self, village: Village) -> Bool { village.obstacle_to(@event) is none }
 
-fn Sketch.answers(self, first: Line, village: Village) -> Bool {
+pub fn Sketch.answers(self, first: Line, village: Village) -> Bool {
   last_card: Card = if @closer is some(closer) { :phrase(closer) } else { :noun(@object) }
   first.last_card().rhymes_with(last_card)
     and village.after(first.event) is some(midway)
@@ -74,8 +74,8 @@ fn Sketch.fitted(self, hand: Hand) -> Line? {
   for opener in optional(hand.phrases.filter(phrase => phrase.role is :opener)) {
     for first in describers {
       for second in describers {
-        start = as_cards(opener) + noun_phrase(first, @subject)
-        end = as_cards(@verb) + noun_phrase(second, @object) + as_cards(@closer)
+        start = as_cards(opener) + noun_phrase(as_cards(first), @subject)
+        end = as_cards(@verb) + noun_phrase(as_cards(second), @object) + as_cards(@closer)
         for attempt in [start + end, start + [Card.then] + end] {
           line = Line.of(attempt) catch _ { continue }
           if hand.missing_for(line) is none { return line }
@@ -87,8 +87,40 @@ fn Sketch.fitted(self, hand: Hand) -> Line? {
   none
 }
 
-fn noun_phrase(describer: Phrase?, noun: Noun) -> List<Card> {
-  [Card.the] + as_cards(describer) + [Card.noun(noun)]
+// Every line that the hand can make of the sketch. Unlike a hint, it may give a name several
+// describers, which is sometimes the only way to make it scan.
+pub fn Sketch.wordings(self, hand: Hand) -> List<Line> {
+  sequences = sequences_of(hand.phrases.filter(phrase => phrase.role is :describer))
+  var lines = List<Line>()
+  for opener in optional(hand.phrases.filter(phrase => phrase.role is :opener)) {
+    for describers in sequences {
+      for split in 0..=describers.size {
+        start = as_cards(opener) + noun_phrase(describers[..split], @subject)
+        end = as_cards(@verb) + noun_phrase(describers[split..], @object) + as_cards(@closer)
+        for attempt in [start + end, start + [Card.then] + end] {
+          lines.push(Line.of(attempt) catch _ { continue })
+        }
+      }
+    }
+  }
+
+  lines
+}
+
+// Every way to lay down none, some or all of these phrases, in any order.
+fn sequences_of(phrases: [Phrase]) -> List<List<Card>> {
+  var sequences: List<List<Card>> = [[]]
+  for first in phrases {
+    for rest in sequences_of(phrases.filter(phrase => phrase != first)) {
+      sequences.push(as_cards(first) + rest)
+    }
+  }
+
+  sequences
+}
+
+fn noun_phrase(describers: [Card], noun: Noun) -> List<Card> {
+  [Card.the] + describers + [Card.noun(noun)]
 }
 
 fn as_cards(phrase: Phrase?) -> List<Card> {
