@@ -17,7 +17,8 @@ pub data Player { name: Text, hand: Hand, ending: Ending, has_left: Bool = false
 pub data WaitingLine { number: Int, signed: SignedLine }
 
 pub type Game {
-  pub readonly players: List<Player>,  // in the order of play
+  pub readonly players: List<Player>,   // in the order of play
+  pub readonly bards: List<Text> = [],  // the players that the server runs
   pub readonly rounds: Size,
   pub readonly ballad: Ballad,
   pub readonly waiting: List<WaitingLine> = [],
@@ -70,7 +71,7 @@ pub fn rounds_for(players: Int) -> Size {
   if players <= 3 { 5 } else { 4 }
 }
 
-pub fn Game.new(names: [Text], rounds: Size, seed: i128) -> Game {
+pub fn Game.new(names: [Text], rounds: Size, seed: i128, bards: [Text] = []) -> Game {
   require names.size >= min_players
   require every at, name in names {
     every earlier in 0..at { names[earlier] != name }
@@ -98,7 +99,7 @@ pub fn Game.new(names: [Text], rounds: Size, seed: i128) -> Game {
   spec unshuffled = players
   rng.shuffle(edit players)
   proof permutation_distinct(players, unshuffled, player => player.name)
-  Game { players, rounds, ballad: Ballad.new(village), rng }
+  Game { players, bards, rounds, ballad: Ballad.new(village), rng }
 }
 
 // ## Turns
