@@ -1,12 +1,14 @@
 // How a bard, a player that the server runs, chooses its moves.
 import random { Rng }
-import ./command { Request }
+import ./command { Name, Request }
 import ./ending { Ending }
 import ./game { Game, WaitingLine }
 import ./hand { Hand }
 import ./hint { Sketch }
 import ./line { Line }
 import ./village { Village }
+
+pub const names: List<Name> = ["Lark", "Wren", "Finch", "Robin", "Thrush", "Linnet"]
 
 // All that a bard goes by: its own secrets, and what everybody can see.
 data Outlook {

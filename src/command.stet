@@ -24,6 +24,8 @@ pub type Command =
 
 // A command that needs a room.
 pub type Request =
+  | invite
+  | dismiss(Name)
   | start
   | say(Line)
   | answer(number: Int, line: Line)
@@ -45,6 +47,9 @@ pub fn parse(typed: [u8]) -> Command {
     ["join", player] => :join(parse_name(player), default_room)
     ["join", player, room] => :join(parse_name(player), parse_name(room))
     ["join", ..] => fail Misuse { advice: "Type: join NAME, or join NAME ROOM" }
+    ["invite"] => :play(:invite)
+    ["dismiss", bard] => :play(:dismiss(parse_name(bard)))
+    ["dismiss", ..] => fail Misuse { advice: "Type: dismiss NAME" }
     ["start"] => :play(:start)
     ["say", ..] => :play(:say(parse_line(words[1..])))
     ["answer", number, ..] if number.trim_suffix(".").to_int() is some(n) => {
@@ -90,6 +95,8 @@ pub const help_text = """
       answer 1 and then the goat picked up the coat
   Commands
     join NAME [ROOM]    sit down in a room
+    invite              seat a bard, a player that the server runs
+    dismiss NAME        send a bard away
     start               begin a game, for the 2 to 6 players in the room
     answer NUMBER LINE  complete a couplet with a waiting line
     say LINE            leave a line waiting, and end your turn
@@ -108,6 +115,8 @@ expect parse("JOIN aNN") == :join("Ann", "Tavern")
 expect parse("  join ann  loft ") == :join("Ann", "Loft")
 expect parse("answer 2. the miller's goat fell in the moat") is :play(:answer(2, _))
 expect parse("answer the miller's goat fell in the moat") fails Misuse { .. }
+expect parse("Dismiss LARK") == :play(:dismiss("Lark"))
+expect parse("dismiss") fails Misuse { .. }
 expect parse("join") fails Misuse { .. }
 expect parse("join ann:") fails Misuse { .. }
 expect parse("join élan") fails Misuse { .. }

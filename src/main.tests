@@ -141,7 +141,8 @@ test "whatever players are doing, a shutdown tells them only that it's closing" 
 test "a game needs a room and two players, and then closes the room" with scenarios {
   with_server(() => {
     expect send("cy", "start\n").ends_with("! Sit down first. Type: join NAME\n")
-    expect send("dee", "join dee loft\nstart\n").ends_with("! It takes two to make a couplet.\n")
+    expect send("dee", "join dee loft\nstart\n")
+      .ends_with("! It takes two to make a couplet. Type invite to play with a bard.\n")
     expect send("dee", "look\n").starts_with("! No game has begun.")
 
     start_game()
@@ -437,5 +438,84 @@ test "a room is forgotten when its last player leaves" with scenarios {
     }
 
     expect hands[0].starts_with("Your hand") and hands[1] == hands[0]
+  })
+}
+
+// ## Bards
+
+test "bards take the free names, and give up their seats to people" with scenarios {
+  with_server(() => {
+    _ = send("wren", "join wren\n")
+    expect send("wren", "invite\n")
+      == "Lark (bard) has joined Tavern. Here now: Wren and Lark (bard).\n"
+    expect send("wren", "invite\n".repeat(4)).ends_with(
+      "Wren, Lark (bard), Finch (bard), Robin (bard), Thrush (bard) and Linnet (bard).\n"
+    )
+    expect send("wren", "invite\n") == "! The room is full.\n"
+    expect send("wren", "dismiss Wren\n") == "! No bard here is called Wren.\n"
+    expect send("wren", "dismiss Bob\n") == "! No bard here is called Bob.\n"
+
+    _ = receive("bob")
+    for name in ["Lark", "Linnet"] {
+      expect send("bob", "join {name.lower_ascii()}\n")
+        == "! Somebody in that room is already called {name}.\n"
+    }
+
+    expect receive("wren") == ""
+    arrival = "Bob has joined Tavern. Here now: "
+      + "Wren, Lark (bard), Finch (bard), Robin (bard), Thrush (bard) and Bob.\n"
+    expect send("bob", "join Bob\n") == arrival
+    expect receive("wren") == "Linnet (bard) has left.\n" + arrival
+
+    expect send("bob", "dismiss finch\n") == "Finch (bard) has left.\n"
+    expect send("bob", "invite\n").starts_with("Finch (bard) has joined")
+    _ = send("cat", "join cat\n")
+    expect receive("bob")
+      == "Finch (bard) has left.\nCat has joined Tavern. Here now: "
+        + "Wren, Lark (bard), Robin (bard), Thrush (bard), Bob and Cat.\n"
+  })
+}
+
+test "bards come and go only between games, at the word of someone in their room" with scenarios {
+  with_server(() => {
+    expect send("ann", "help\n").contains("\n  invite  ")
+    expect send("ann", "help\n").contains("\n  dismiss NAME  ")
+    _ = send("ann", "join ann\ninvite\n")
+    _ = receive("bob")
+    expect send("bob", "invite\ndismiss lark\n") == "! Sit down first. Type: join NAME\n".repeat(2)
+    expect send("bob", "join bob loft\ndismiss lark\n")
+      .ends_with("! No bard here is called Lark.\n")
+
+    expect send("ann", "start\n").contains("Lark (bard) and Ann take turns, for 5 rounds.")
+    expect send("ann", "invite\ndismiss lark\n")
+      == "! Bards only come and go between games.\n".repeat(2)
+  })
+}
+
+test "a game with bards goes on until the last person leaves, and then its room goes"
+    with scenarios {
+  with_server(() => {
+    _ = send("ann", "join ann\n")
+    expect send("bob", "join bob\ninvite\ninvite\nstart\n").contains("take turns, for 4 rounds.")
+    _ = send("bob", "quit\n")
+    heard = send("ann", "look\n")
+    expect heard.contains("Bob has left.\n") and not heard.contains("The ballad is finished.")
+    expect send("cat", "join cat\n").contains("! A game is under way in that room.")
+
+    _ = send("ann", "quit\n")
+    expect send("cat", "join cat\n") == "Cat has joined Tavern. Here now: Cat.\n"
+  })
+}
+
+test "however joins and invitations race, people get the seats first" with scenarios {
+  with_server(() => {
+    replies = simulate(only: [], () => {
+      tasks.map_index(7, i => send("p{i}", "join p{i}\ninvite\ninvite\n"))
+    })
+
+    expect replies.count(reply => reply.contains("! That room is full.")) == 1
+    seated = replies.find_where(reply => reply.contains("has joined")) else panic("nobody joined")
+    heard = send("p{seated}", "start\n")
+    expect heard.contains("The ballad begins.") and heard.count("(bard)") == 0
   })
 }

@@ -3,6 +3,7 @@ part room_secrecy
 
 import random { Rng }
 import ./advice
+import ./bard
 import ./command { Name, Request }
 import ./game { Game, Move, Refusal, WaitingLine, min_players, rounds_for }
 import ./hand { Hand }
@@ -16,12 +17,18 @@ const max_players = 6
 const warning_time = 30s
 const max_outbox_size = 64 << 10  // A player who falls further behind than this is disconnected.
 const game_under_way = "A game is under way in that room. Try another: join NAME ROOM"
+const bards_between_games = "Bards only come and go between games."
 const too_far_behind = "! You fell too far behind.\n"
 
 // If `is_last` is set, the player's connection ends after this text.
 pub data Outbox { text: Text = "", is_last: Bool = false }
 
-data Member { name: Name, outbox: Outbox = Outbox {} }
+// A bard reads nothing, so it has no outbox.
+data Member { name: Name, outbox: Outbox? }
+
+fn Member.is_bard(self) -> Bool { @outbox is none }
+
+fn Member.title(self) -> Text { view.of_name(@name, @is_bard()) }
 
 // Times the player whose turn it is, and starts again whenever the game moves on.
 data TurnClock { stage: Stage, ends: MonotonicTime, needs_warning: Bool }
@@ -31,7 +38,7 @@ pub type Room {
   name: Name,
   rng: Rng,
   turn_time: Duration,
-  members: List<Member> = [],
+  members: List<Member> = [],  // in the order that they came
   game: Game? = none,
   clock: TurnClock? = none,
 }
@@ -45,7 +52,7 @@ pub fn Room.new(name: Name, seed: i128, turn_time: Duration) -> Room {
   Room { name, rng: random.new(seed), turn_time }
 }
 
-pub fn Room.is_empty(self) -> Bool { @members.is_empty() }
+pub fn Room.is_deserted(self) -> Bool { @members.all(member => member.is_bard()) }
 
 // ## Coming and going
 
@@ -57,16 +64,45 @@ pub fn Room.join(edit self, name: Name) {
   claim if old @game is not none { fails Refused(refused) and refused.reason == game_under_way }
 
   if @game is not none { fail Refused { reason: game_under_way } }
-  if @members.any(member => member.name == name) {
+  if @has_member(name) {
     fail Refused { reason: "Somebody in that room is already called {name}." }
   }
 
   if @members.size >= max_players {
-    fail Refused { reason: "That room is full. Try another: join NAME ROOM" }
+    newest_bard = @members.last_where(member => member.is_bard())
+      else fail Refused { reason: "That room is full. Try another: join NAME ROOM" }
+    @dismiss(newest_bard.name)
   }
 
-  @members.push(Member { name })
-  @tell_everyone("{name} has joined {@name}. Here now: {listed(@members.map(each => each.name))}.")
+  @seat(Member { name, outbox: Outbox {} })
+}
+
+fn Room.invite(edit self) {
+  if @game is not none { fail Refused { reason: bards_between_games } }
+  if @members.size >= max_players { fail Refused { reason: "The room is full." } }
+
+  name = bard.names.first_where(each => not @has_member(each))
+    else panic("there are as many names as seats")
+  @seat(Member { name, outbox: none })
+}
+
+fn Room.dismiss(edit self, name: Str) {
+  if @game is not none { fail Refused { reason: bards_between_games } }
+  leaver = @members.first_where(member => member.name == name and member.is_bard())
+    else fail Refused { reason: "No bard here is called {name}." }
+
+  @tell_everyone("{leaver.title()} has left.")
+  @remove_member(name)
+}
+
+fn Room.has_member(self, name: Str) -> Bool { @members.any(member => member.name == name) }
+
+fn Room.seat(edit self, member: Member) {
+  proved require not @has_member(member.name)
+
+  @members.push(member)
+  here = listed(@members.map(each => each.title()))
+  @tell_everyone("{member.title()} has joined {@name}. Here now: {here}.")
 }
 
 pub fn Room.leave(edit self, name: Str, now: MonotonicTime) {
@@ -106,6 +142,8 @@ pub fn Room.handle(edit self, name: Str, request: Request, now: MonotonicTime) {
 
 fn Room.carry_out(edit self, name: Str, request: Request) {
   match request {
+    :invite => @invite()
+    :dismiss(bard_name) => @dismiss(bard_name)
     :start => @start()
     :say(line) => @say(name, line)
     :answer(number, line) => @answer(name, number, line)
@@ -131,14 +169,17 @@ fn waiting_lines(game: Game) -> Text { view.of_waiting_lines(game.waiting, game.
 
 fn Room.start(edit self) {
   if @game is not none { fail Refused { reason: "The game has already begun." } }
-  if @members.size < min_players { fail Refused { reason: "It takes two to make a couplet." } }
+  if @members.size < min_players {
+    fail Refused { reason: "It takes two to make a couplet. Type invite to play with a bard." }
+  }
 
   names: List<Text> = @members.map(member => Text(member.name))
-  @begin(Game.new(names, rounds_for(names.size), @rng.next()))
+  bards = @members.filter(member => member.is_bard()).map(member => Text(member.name))
+  @begin(Game.new(names, rounds_for(names.size), @rng.next(), bards))
 }
 
 fn Room.begin(edit self, game: Game) {
-  order = listed(game.players.map(player => player.name))
+  order = listed(game.players.map(each => view.of_name(each.name, game.bards.has(each.name))))
   @tell_everyone("\nThe ballad begins. {order} take turns, for {game.rounds} rounds.")
   @tell_everyone("Each move has {@turn_time}. Type help for the rules.")
   @tell_everyone(view.of_face_up_cards())
@@ -325,7 +366,7 @@ spec fn Room.outbox_of(self, name: Str) -> Unsent? { outbox_in(@members, name) }
 
 spec fn outbox_in(members: [Member], name: Str) -> Unsent? {
   opaque
-  members.first_where(member => member.name == name)?.outbox.unsent()
+  members.first_where(member => member.name == name)?.outbox?.unsent()
 }
 
 fn Room.tell(edit self, name: Str, line: Str) {
@@ -342,7 +383,7 @@ fn Room.tell(edit self, name: Str, line: Str) {
   }
 
   position = @position_of(name)
-  @members[position].outbox.add_line(line)
+  if edit @members[position].outbox is some(outbox) { outbox.add_line(line) }
 }
 
 fn Room.tell_everyone(edit self, line: Str) {
@@ -351,7 +392,9 @@ fn Room.tell_everyone(edit self, line: Str) {
     @outbox_of(name) == (old self).outbox_of(name)?.with_line(line)
   }
 
-  for edit member in @members { member.outbox.add_line(line) }
+  for edit member in @members {
+    if edit member.outbox is some(outbox) { outbox.add_line(line) }
+  }
 }
 
 fn Room.position_of(self, name: Str) -> Int {
@@ -359,16 +402,17 @@ fn Room.position_of(self, name: Str) -> Int {
 }
 
 pub fn Room.has_output_for(self, name: Str) -> Bool {
-  @members[@position_of(name)].outbox.text != ""
+  @members[@position_of(name)].outbox is some(outbox) and outbox.text != ""
 }
 
 pub fn Room.take_outbox(edit self, name: Str) -> Outbox {
   // A player is given their own outbox, and the others' are left alone.
   claim @members.size == old @members.size
   claim every at, was in old @members {
-    if was.name == name { result == was.outbox } else { @members[at] == was }
+    if was.name == name { was.outbox == result } else { @members[at] == was }
   }
 
   position = @position_of(name)
-  replace(edit @members[position].outbox, Outbox {})
+  edit outbox = @members[position].outbox else panic("only a person has a connection")
+  replace(edit outbox, Outbox {})
 }

@@ -10,7 +10,7 @@ const room_changed = tasks.Notify.new()
 
 pub shared port Shared = SharedState<State>
 
-// A room goes when its last player does, so the listener's limit on connections also limits these.
+// A room goes when its last person does, so the listener's limit on connections also limits these.
 pub type State { rooms: Table<Name, Room> = Table(), fixed_seed: Int?, turn_time: Duration }
 
 fn State.visit_tables(edit self, edit visitor: Visitor) { @rooms.visit(edit visitor) }
@@ -40,7 +40,7 @@ fn leave(name: Name, player: Name) {
   shared_state.change(Shared, (state, tx) => {
     edit room = state.rooms.at_to_edit(name)
     room.leave(player, Clock.monotonic())
-    if room.is_empty() { state.rooms.remove(name) }
+    if room.is_deserted() { state.rooms.remove(name) }
     tx.wake_all(news_of(name))
   })
 }

@@ -11,6 +11,10 @@ fn section(title: Str, rows: [Text]) -> Text {
   title + rows.map(row => "\n  {row.trim_end()}").join("")
 }
 
+pub fn of_name(name: Str, is_bard: Bool) -> Text {
+  if is_bard { "{name} (bard)" } else { name }
+}
+
 // ## The village
 
 pub fn of_village(village: Village) -> Text {
@@ -162,16 +166,17 @@ pub fn of_finish(game: Game) -> Text {
     else => "{listed(winners)} win!"
   }
 
-  endings = section("The secret endings", game.players.flat_map(each => revealed(each, village)))
+  endings = section("The secret endings", game.players.flat_map(each => revealed(each, game)))
   ["The ballad is finished.", of_ballad(game.ballad), of_village(village), endings, verdict].join(
     "\n\n"
   )
 }
 
-fn revealed(player: Player, village: Village) -> List<Text> {
-  ending = player.ending
+fn revealed(player: Player, game: Game) -> List<Text> {
+  (ending, village) = (player.ending, game.ballad.village)
+  name = of_name(player.name, game.bards.has(player.name))
   [
-    if player.has_left { "{player.name} (who left)" } else { player.name },
+    if player.has_left { "{name} (who left)" } else { name },
     "  {tick(ending.has_arrived(village))} {arrival(ending)}",
     "  {tick(ending.has_fortune(village))} {fortune(ending)}",
   ]
