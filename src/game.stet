@@ -123,6 +123,8 @@ pub fn Game.is_turn_of(self, name: Str) -> Bool {
   not @is_over() and @current_player().name == name
 }
 
+pub fn Game.is_bards_turn(self) -> Bool { @bards.has(@current_player().name) }
+
 pub fn Game.player(self, name: Str) -> read Player {
   claim result.name == name and @players.has(result)
 

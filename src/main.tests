@@ -1,8 +1,11 @@
 // These tests run the real main on a simulated network and clock, so a wait takes no time and a
 // race can be repeated.
+import random
 import tasks
 import server/scenarios { checkpoint, close, send_sigterm, wait, write_bytes, write_bytes_until }
 import ./fixtures { read_line }
+import ./view
+import ./village { Village }
 
 const welcome = "Welcome to The Couplet Comes True. Type join NAME to sit down, or help.\n"
 
@@ -517,5 +520,120 @@ test "however joins and invitations race, people get the seats first" with scena
     seated = replies.find_where(reply => reply.contains("has joined")) else panic("nobody joined")
     heard = send("p{seated}", "start\n")
     expect heard.contains("The ballad begins.") and heard.count("(bard)") == 0
+  })
+}
+
+// Ann sits down, invites Lark and starts a game. The scenario is given all that she has heard.
+fn with_lark(seed: Int, turn_time: Duration, scenario: fn(Text)) {
+  settings: List<Text> = [
+    "--listen",
+    "127.0.0.1:8090",
+    "--seed",
+    "{seed}",
+    "--turn-time",
+    "{turn_time}",
+  ]
+  scenarios.run(main, settings: settings, () => scenario(send("ann", "join ann\ninvite\nstart\n")))
+}
+
+// Returns Lark's next move, having checked that it comes one to three seconds after the last move.
+// A read ends 100 ms after its text arrives, so that's as true of the ends of two reads.
+fn larks_move() -> Text {
+  since = checkpoint()
+  heard = write_bytes("ann", "", 5s).bytes().utf8_lossy()
+  expect 1000 <= checkpoint().at - since.at <= 3000
+  heard
+}
+
+// The village as it would be if the first row of this text came true. Ann has to find it unchanged
+// since the deal.
+fn village_if(said: Str, seed: Int) -> Village {
+  var room_rng = random.new(seed)
+  var game_rng = random.new(room_rng.next())
+  dealt = Village.scattered(edit game_rng)
+  expect send("ann", "look\n") == view.of_village(dealt) + "\n"
+  dealt.after(read_line(said.cut('\n').0).event) else panic("that line can't happen")
+}
+
+test "a bard answers and then says a line, but won't answer to its own loss" with scenarios {
+  with_lark(5, 3m, deal => {
+    expect deal.contains("Lark (bard) has joined Tavern. Here now: Ann and Lark (bard).\n")
+    expect deal.contains("Ann and Lark (bard) take turns, for 5 rounds.")
+    expect deal.contains("== Round 1 of 5: Ann's turn ==")
+    expect deal.count("Your secret ending") == 1 and not deal.contains("the snail holds the coat")
+
+    expect send("ann", "say the coat fell in the famous moat\n").ends_with("Lark's turn ==\n")
+    answer = larks_move()
+    expect answer.starts_with("""
+      Lark answers line 1, and it comes true:
+        The coat fell in the famous moat,               Ann
+        The miller found the maid to gloat.             Lark
+      The village
+      """)
+    expect not answer.contains("Your") and not answer.contains("Now say")
+    said = larks_move().strip_prefix("Lark says line 2: ") else panic("Lark said no line")
+    line = read_line(said.cut('\n').0)
+    expect line.event == :grab(:snail, :coat) and line.phrases().has(:purloined)
+
+    expect send("ann", "invite\ndismiss Lark\n")
+      == "! Bards only come and go between games.\n".repeat(2)
+    expect send("ann", "say the miller then pursued the snail\n").starts_with("Ann says line 3")
+    expect larks_move().starts_with("Lark says line 4")
+  })
+}
+
+test "a bard answers when that leaves it no worse off" with scenarios {
+  with_lark(4, 3m, _ => {
+    _ = send("ann", "say the maid went marching to the mill\n")
+    rows = larks_move().lines().map(row => Text(row))
+    expect rows[0] == "Lark answers line 1, and it comes true:"
+    expect read_line(rows[2].trim_suffix("Lark")).event == :grab(:king, :quill)
+  })
+}
+
+test "a bard with no legal answer says a line, which waits as anyone's does" with scenarios {
+  with_lark(4, 3m, _ => {
+    _ = send("ann", "say the king went marching to the mill\n")
+    said = larks_move().strip_prefix("Lark says line 2: ") else panic("Lark said no line")
+    expect village_if(said, 4).place_of(:maid) == :glade
+  })
+}
+
+test "a bard never runs out of time or answers itself, and stays for the next game" with scenarios {
+  with_lark(1, 1s, _ => {
+    said = larks_move().strip_prefix("Lark says line 1: ") else panic("Lark said no line")
+    expect village_if(said, 1).place_of(:queen) == :glade
+
+    wait(1m)
+    heard = receive("ann")
+    expect heard.count("Ann is out of time.") == 5 and heard.count("is out of time.") == 5
+    expect heard.contains("== The last word: Lark's turn ==\nLark passes.\n")
+    expect heard.contains("The ballad has no couplets.")
+    expect heard.contains("""
+        Lark (bard)
+          [ ] the queen is in the glade
+          [ ] the snail is married to the king
+        Ann
+      """)
+    again = send("ann", "start\n")
+    expect again.contains("The ballad begins.") and again.contains("Lark (bard)")
+  })
+}
+
+test "a bard keeps its pace amid other commands, whenever its turn begins" with scenarios {
+  set_time_limit(120s)
+  (lateness, turn_time) = (100ms * each(0..10), each(2s, 3m))
+  chatter = each("", "look\nhint\npass\nstart\ninvite\n")
+  with_lark(5, turn_time, _ => {
+    wait(lateness)
+    _ = send("ann", "say the coat fell in the famous moat\n")
+    for move in ["Lark answers", "Lark says"] {
+      since = checkpoint()
+      while not write_bytes("ann", chatter, 100ms).bytes().contains(move) {
+        expect checkpoint().at - since.at <= 3000
+      }
+
+      expect 1000 <= checkpoint().at - since.at <= 3000
+    }
   })
 }

@@ -15,6 +15,11 @@ import ./village { Village }
 
 const max_players = 6
 const warning_time = 30s
+
+// A bard moves at the first tick after this pause. Ticks are a second apart, which leaves half a
+// second to spare at each end of the one to three seconds that people are promised.
+const bard_pause = 1500ms
+
 const max_outbox_size = 64 << 10  // A player who falls further behind than this is disconnected.
 const game_under_way = "A game is under way in that room. Try another: join NAME ROOM"
 const bards_between_games = "Bards only come and go between games."
@@ -30,13 +35,15 @@ fn Member.is_bard(self) -> Bool { @outbox is none }
 
 fn Member.title(self) -> Text { view.of_name(@name, @is_bard()) }
 
-// Times the player whose turn it is, and starts again whenever the game moves on.
+// Times the player whose turn it is, and starts again whenever the game moves on. When it ends, a
+// person is out of time, and a bard makes its move.
 data TurnClock { stage: Stage, ends: MonotonicTime, needs_warning: Bool }
 data Stage { turn: Int, has_answered: Bool }
 
 pub type Room {
   name: Name,
   rng: Rng,
+  bard_rng: Rng,  // kept apart, so that bards don't change what's dealt or hinted
   turn_time: Duration,
   members: List<Member> = [],  // in the order that they came
   game: Game? = none,
@@ -49,7 +56,7 @@ pub type Room {
 pub data Refused { reason: Text }
 
 pub fn Room.new(name: Name, seed: i128, turn_time: Duration) -> Room {
-  Room { name, rng: random.new(seed), turn_time }
+  Room { name, rng: random.new(seed), bard_rng: random.stream(seed, 1), turn_time }
 }
 
 pub fn Room.is_deserted(self) -> Bool { @members.all(member => member.is_bard()) }
@@ -305,10 +312,11 @@ fn Room.wind_clock(edit self, now: MonotonicTime) {
 
   stage = @game.map(game => Stage { turn: game.turn, has_answered: game.has_answered })
   if stage == @clock?.stage { return }
+  time = if @game is some(game) and game.is_bards_turn() { bard_pause } else { @turn_time }
   @clock = stage.map(current => TurnClock {
     stage: current,
-    ends: now + @turn_time,
-    needs_warning: @turn_time > warning_time,
+    ends: now + time,
+    needs_warning: time > warning_time,
   })
 }
 
@@ -317,6 +325,10 @@ spec fn Room.has_wound(self, was: TurnClock?, now: MonotonicTime) -> Bool {
   game = @game else return @clock is none
   stage = Stage { turn: game.turn, has_answered: game.has_answered }
   if was?.stage == stage { return @clock == was }
+  if game.is_bards_turn() {
+    return @clock == TurnClock { stage, ends: now + bard_pause, needs_warning: false }
+  }
+
   @clock == TurnClock { stage, ends: now + @turn_time, needs_warning: @turn_time > warning_time }
 }
 
@@ -326,10 +338,13 @@ pub fn Room.is_due(self, now: MonotonicTime) -> Bool {
   now >= clock.ends or (clock.needs_warning and clock.ends - now <= warning_time)
 }
 
-// Warns a player whose time is nearly up, or passes for one whose time is.
+// Moves for a bard, warns a person whose time is nearly up, or passes for one whose time is.
 pub fn Room.tick(edit self, now: MonotonicTime) {
   if not @is_due(now) { return }
-  name = (@game else panic("the clock only runs in a game")).current_player().name
+  game = @game else panic("the clock only runs in a game")
+  if game.is_bards_turn() { return @play_for_bard(now) }
+
+  name = game.current_player().name
   edit clock = @clock else panic("a room that's due has a clock")
   if now < clock.ends {
     clock.needs_warning = false
@@ -338,6 +353,15 @@ pub fn Room.tick(edit self, now: MonotonicTime) {
     @tell_everyone("{name} is out of time.")
     @handle(name, :pass, now)
   }
+}
+
+// A bard's move is a request like anyone's, so the same rules judge it. It takes just one number
+// from the room, or the next bard's choice would depend on this one's hand.
+fn Room.play_for_bard(edit self, now: MonotonicTime) {
+  game = @game else panic("bards only move in a game")
+  move = bard.choose(game, @bard_rng.next())
+  @carry_out(game.current_player().name, move) catch _ { panic("a bard's move was refused") }
+  @wind_clock(now)
 }
 
 // ## Outboxes

@@ -160,7 +160,7 @@ fn Room.redealt(self, viewer: Str, line: Line?, edit rng: Rng) -> Room {
 
 // A line from each player's hand, both said and given as an answer, and all that can be asked.
 fn probes(game: Game, edit rng: Rng) -> List<Request> {
-  var requests: List<Request> = [:start, :pass, :hint, :look, :hand, :lines, :ballad]
+  var requests: List<Request> = [:start, :pass, :hint, :look, :hand, :lines, :ballad, :invite]
   for player in game.players {
     line = hint.line_to_offer(player.hand, game.ballad.village, edit rng) else continue
     requests.append([:say(line), :answer(game.waiting.last()?.number else 1, line)])
@@ -261,4 +261,99 @@ test "a waiting line is marked once the village has moved on" {
   }
 
   expect marked > 0
+}
+
+// ## Bards
+
+// Ann and Bob, with a bard between them and two after.
+fn room_with_bards(seed: Int) -> Room {
+  var room = Room.new("Loft", seed, 3m)
+  room.join("Ann")
+  room.invite()
+  room.join("Bob")
+  room.invite()
+  room.invite()
+  room.handle("Ann", :start, Clock.monotonic())
+  room
+}
+
+// Runs the clock on until it ends, so that a bard moves or a person passes.
+fn Room.run_down_clock(edit self) { @tick(@clock?.ends else panic("no clock is running")) }
+
+test "bards are dealt what people would be, game after game" {
+  seed = each(0..5)
+  var room = room_with_bards(seed), people = Room.new("Loft", seed, 3m)
+  for member in room.members { people.join(member.name) }
+  people.handle("Ann", :start, Clock.monotonic())
+  for _ in 0..2 {
+    expect room.game is not none and room.game?.players == people.game?.players
+    expect room.game?.ballad.village == people.game?.ballad.village
+    while room.game is not none { room.run_down_clock() }
+    while people.game is not none { people.run_down_clock() }
+    room.handle("Ann", :start, Clock.monotonic())
+    people.handle("Ann", :start, Clock.monotonic())
+  }
+}
+
+test "a bard's move is heard just as if a person had typed it" {
+  seed = each(0..5)
+  var room = room_with_bards(seed), people = Room.new("Loft", seed, 3m)
+  for member in room.members { people.join(member.name) }
+  people.handle("Ann", :start, Clock.monotonic())
+  _ = (room.take_outbox("Ann"), people.take_outbox("Ann"))
+  while copy room.game is some(game) {
+    var rng = copy room.bard_rng
+    move = bard.choose(game, rng.next())
+    name = game.current_player().name
+    if game.is_bards_turn() {
+      room.run_down_clock()
+    } else {
+      room.handle(name, move, Clock.monotonic())
+    }
+
+    people.handle(name, move, Clock.monotonic())
+    expect room.take_outbox("Ann").text.replace(" (bard)", "") == people.take_outbox("Ann").text
+  }
+}
+
+test "nothing but a move changes when a bard is due, or what it chooses" {
+  var room = room_with_bards(each(0..5))
+  while room.game is some(game) and not game.is_bards_turn() { room.run_down_clock() }
+  _ = room.take_outbox("Ann")
+  due = room.clock?.ends else panic("no clock is running")
+
+  var pestered = copy room
+  for request in [Request.hint, :look, :pass, :start, :invite, :dismiss("Lark")] {
+    pestered.handle("Bob", request, due - 1s)
+  }
+
+  pestered.leave("Bob", due - 1s)
+  pestered.tick(due - 1ms)
+  expect pestered.take_outbox("Ann").text == "Bob has left.\n"
+  room.tick(due)
+  pestered.tick(due)
+  expect pestered.take_outbox("Ann").text.cut('\n').0 == room.take_outbox("Ann").text.cut('\n').0
+}
+
+test "a bard's hand and ending leave no trace in the next bard's draw" {
+  var room = room_with_bards(0), rng = random.new(0)
+  while room.game is some(game) {
+    var twin = room.redealt("Ann", none, edit rng)
+    room.run_down_clock()
+    twin.run_down_clock()
+    expect room.bard_rng.next() == twin.bard_rng.next() and room.rng.next() == twin.rng.next()
+  }
+}
+
+test "bards can win" {
+  var wins = 0
+  for seed in 0..10 {
+    var room = room_with_bards(seed)
+    while room.game is not none { room.run_down_clock() }
+    heard = room.take_outbox("Ann").text
+    verdict = heard.lines().reversed()[1]
+    if bard.names.any(name => verdict.contains(name)) { wins += 1 }
+  }
+
+  expect wins > 0
 }
