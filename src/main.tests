@@ -637,3 +637,20 @@ test "a bard keeps its pace amid other commands, whenever its turn begins" with 
     }
   })
 }
+
+test "no bard moves during a shutdown, so none can bring on a verdict" with scenarios {
+  with_lark(1, 3m, _ => {
+    for _ in 0..5 {
+      _ = larks_move()
+      _ = send("ann", "pass\n")
+    }
+
+    // Lark has the last word, and Ann's half-typed command holds the shutdown open.
+    _ = write_bytes("ann", "lin", 10ms)
+    (_, reply) = tasks.all(send_sigterm, () => {
+      write_bytes_until("ann", "", 5s, reply => reply.is_closed())
+    })
+
+    expect reply.bytes().utf8_lossy() == "! The server is closing.\n"
+  })
+}

@@ -45,7 +45,8 @@ fn leave(name: Name, player: Name) {
   })
 }
 
-// Runs until it's canceled. A panic in one room doesn't stop the clocks of the others.
+// Runs until it's canceled. A panic in one room doesn't stop the clocks of the others. The room's
+// `bard_pause` counts on a tick every second.
 pub fn run_turn_clocks() {
   while tasks.sleep(1s) is :woke {
     now = Clock.monotonic()
@@ -57,6 +58,9 @@ pub fn run_turn_clocks() {
 }
 
 fn tick(name: Name) {
+  // A shutdown abandons the games, so nothing may play one on to its verdict.
+  if listener.is_draining() { return }
+
   shared_state.change(Shared, (state, tx) => {
     edit room = state.rooms.get_to_edit(name) else return
     room.tick(Clock.monotonic())
