@@ -1,5 +1,6 @@
 // Checks the built server over real sockets: many full rooms play whole games at once, beside a
-// client that sends a huge line. The program's path is in PROGRAM, and a free port is in PORT.
+// client that sends a huge line, and then many people play with bards. The program's path is in
+// PROGRAM, and a free port is in PORT.
 import exec
 import net
 import settings
@@ -8,6 +9,8 @@ import unix
 
 const rooms = 50
 const room_size = 6
+const bard_rooms = 200
+const bard_moves = 10  // in each room, which is enough for every bard to have a turn
 
 unique type Client { socket: net.Conn, unread: Text = "" }
 
@@ -67,6 +70,37 @@ fn play_all(port: net.Port) {
   if Set.of(finishes).size != rooms { panic("two rooms sang the same ballad") }
 }
 
+// Plays what `hint` suggests against five bards, and times their moves. It also times a `look`
+// after each of them, which is when the other rooms' bards are busiest.
+fn play_with_bards(port: net.Port, room: Int) {
+  var client = Client { socket: net.connect("127.0.0.1", port) }
+  client.send("join Ann bards{room}\n{"invite\n".repeat(5)}start")
+  var last_move = Clock.monotonic(), asked = last_move, looks = 0
+  while looks < bard_moves {
+    line = client.next_line()
+    now = Clock.monotonic()
+    if line.starts_with("!") { panic("Ann was refused: {line}") }
+    if line.starts_with("Your turn.") or line.starts_with("Now say") { client.send("hint") }
+    if line.strip_prefix("You could: ") is some(move) { client.send(move) }
+    if line.starts_with("The ballad begins.") { last_move = now }
+    if line.words().list() is [mover, "says" | "answers" | "passes.", ..] {
+      pause = now - last_move
+      last_move = now
+      if mover == "Ann" { continue }
+      if not (1s <= pause <= 3s) { panic("{mover} moved after {pause}") }
+
+      // The game shows the village too, so the scan marks the end of the reply.
+      client.send("look\nscan the miller's goat fell in the moat")
+      asked = now
+    }
+
+    if line == "That scans." {
+      if now - asked > 250ms { panic("a look took {now - asked}") }
+      looks += 1
+    }
+  }
+}
+
 fn main() {
   program = Env.get("PROGRAM") else panic("PROGRAM isn't set")
   port = settings.port("PORT") else panic("PORT isn't set")
@@ -76,6 +110,7 @@ fn main() {
   if Exec.stream(server, :output)?.next() is none { panic("the server didn't start") }
 
   _ = tasks.all(() => play_all(port), () => send_huge_line(port))
+  tasks.each_index(bard_rooms, room => play_with_bards(port, room))
 
   // On Windows, :term is a kill.
   stopped = exec.stop(server, :term, 10s)
