@@ -24,7 +24,19 @@ data Outlook {
 data Prospect { sketch: Sketch, answers: Int?, rating: Int }
 
 // The next move of the bard whose turn it is. The seed settles ties.
-pub fn choose(game: Game, seed: u64) -> Request { outlook_of(game).best_move(seed) }
+pub fn choose(game: Game, seed: u64) -> Request {
+  claim result is :answer(..) | :say(_) | :pass
+
+  outlook_of(game).best_move(seed)
+}
+
+// What a bard chooses doesn't depend on anybody else's hand or ending, or on the cards to come.
+pub proof fn a_bard_never_peeks(a: Game, b: Game, seed: u64) {
+  require a.looks_like(b, a.current_player().name)
+  claim choose(a, seed) == choose(b, seed)
+
+  prove identical(outlook_of(a), outlook_of(b))
+}
 
 fn outlook_of(game: Game) -> Outlook {
   bard = game.current_player()

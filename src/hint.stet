@@ -108,6 +108,7 @@ pub fn Sketch.wordings(self, hand: Hand) -> List<Line> {
 }
 
 // Every way to lay down none, some or all of these phrases, in any order.
+// allow(may-not-terminate): each call has fewer phrases, and a hand has only two describers.
 fn sequences_of(phrases: [Phrase]) -> List<List<Card>> {
   var sequences: List<List<Card>> = [[]]
   for first in phrases {

@@ -51,6 +51,7 @@ pub type Room {
 }
   // A name stands for one member, so nobody is sent a namesake's news.
   claim @members.all_distinct(member => member.name)
+  claim @members.size <= max_players
 
 // Why a command was refused, in words for the player.
 pub data Refused { reason: Text }
@@ -70,6 +71,10 @@ pub fn Room.join(edit self, name: Name) {
   // Nor are they told anything about it, or a player could peek from a second connection.
   claim if old @game is not none { fails Refused(refused) and refused.reason == game_under_way }
 
+  // A refused join removes nobody, and no join costs a person their seat.
+  claim if fails { identical(self, old self) }
+  claim @has_the_people_of(old self)
+
   if @game is not none { fail Refused { reason: game_under_way } }
   if @has_member(name) {
     fail Refused { reason: "Somebody in that room is already called {name}." }
@@ -85,6 +90,9 @@ pub fn Room.join(edit self, name: Name) {
 }
 
 fn Room.invite(edit self) {
+  claim succeeds == (old @game is none and old @members.size < max_players)
+  claim @has_the_people_of(old self)
+
   if @game is not none { fail Refused { reason: bards_between_games } }
   if @members.size >= max_players { fail Refused { reason: "The room is full." } }
 
@@ -94,6 +102,10 @@ fn Room.invite(edit self) {
 }
 
 fn Room.dismiss(edit self, name: Str) {
+  claim succeeds
+    == (old @game is none and (old @members).any(each => each.name == name and each.is_bard()))
+  claim @has_the_people_of(old self)
+
   if @game is not none { fail Refused { reason: bards_between_games } }
   leaver = @members.first_where(member => member.name == name and member.is_bard())
     else fail Refused { reason: "No bard here is called {name}." }
@@ -102,10 +114,16 @@ fn Room.dismiss(edit self, name: Str) {
   @remove_member(name)
 }
 
+spec fn Room.has_the_people_of(self, before: Room) -> Bool {
+  every name: Text {
+    before.outbox_of(name) is none or @outbox_of(name) is not none
+  }
+}
+
 fn Room.has_member(self, name: Str) -> Bool { @members.any(member => member.name == name) }
 
 fn Room.seat(edit self, member: Member) {
-  proved require not @has_member(member.name)
+  proved require @members.size < max_players and not @has_member(member.name)
 
   @members.push(member)
   here = listed(@members.map(each => each.title()))
@@ -186,13 +204,16 @@ fn Room.start(edit self) {
 }
 
 fn Room.begin(edit self, game: Game) {
-  order = listed(game.players.map(each => view.of_name(each.name, game.bards.has(each.name))))
-  @tell_everyone("\nThe ballad begins. {order} take turns, for {game.rounds} rounds.")
+  @tell_everyone("\nThe ballad begins. {order_of_play(game)} take turns, for {game.rounds} rounds.")
   @tell_everyone("Each move has {@turn_time}. Type help for the rules.")
   @tell_everyone(view.of_face_up_cards())
   @show_the_deal(game)
   @game = game
   @announce_turn()
+}
+
+fn order_of_play(game: Game) -> Text {
+  listed(game.players.map(player => view.of_name(player.name, game.bards.has(player.name))))
 }
 
 // The opener is left out, and is shown the same as their turn begins.

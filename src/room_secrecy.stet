@@ -216,7 +216,8 @@ pub fn the_deal_keeps_secrets(
   if dealt.is_over() { return proof_only(true) }
   var b = copy a
   proof same_texts(dealt, twin, viewer)
-  prove dealt.players.map(player => player.name) == twin.players.map(player => player.name)
+  (order, same_order) = (order_of_play(dealt), order_of_play(twin))
+  prove order == same_order
   prove dealt.players[1..].any(player => player.name == viewer)
     == twin.players[1..].any(player => player.name == viewer)
   if dealt.players.any(player => player.name == viewer) {
@@ -250,6 +251,7 @@ pub fn a_start_only_deals(
 }
 
 // A warning gives nothing away, and nor does a pass that's made for a player who's out of time.
+// That leaves a bard's move, which has the next proof.
 pub fn the_clock_keeps_secrets(
   take a: Room,
   take b: Room,
@@ -259,6 +261,7 @@ pub fn the_clock_keeps_secrets(
   proved require a.looks_like(b, viewer) and a.draws_like(b)
   claim result
 
+  if a.playing().is_bards_turn() and a.is_due(now) { return proof_only(true) }
   proof same_texts(a.playing(), b.playing(), viewer)
   if a.clock is none or (a.clock is some(clock) and now < clock.ends) {
     a.tick(now)
@@ -275,4 +278,19 @@ pub fn the_clock_keeps_secrets(
   prove a.outbox_of(viewer) == b.outbox_of(viewer)
   prove a.clock == b.clock
   proof_only(a.looks_like(b, viewer))
+}
+
+// When a bard is due, the room takes one number for its ties, and then does exactly what it would
+// if a person in that seat had typed the bard's choice. So the rules of play bind it, and the
+// proofs about moves keep its secrets.
+pub fn a_bard_moves_as_a_person_does(take a: Room, now: MonotonicTime) -> ProofOnly<Bool> {
+  proved require a.game is some(game) and game.is_bards_turn() and a.is_due(now)
+  claim result
+
+  var b = copy a
+  before = a.playing()
+  a.tick(now)
+  move = bard.choose(before, b.bard_rng.next())
+  b.handle(before.current_player().name, move, now)
+  proof_only(identical(a, b))
 }
