@@ -34,9 +34,6 @@ None.
   may have several waiting. Those still waiting at the end never happen.
 - Animals act as people do, and anyone may marry anyone. Taking a thing works whether it lies there
   or is held by someone there. A divorce works from any distance.
-- "Miller" ends on a weak syllable, so it only scans as the first name in a line.
-- "Tureen" begins on a weak syllable, so it only scans after "old" or "poor". No line has room for
-  the miller to put it down.
 - The clock starts again after an answer. A player is warned 30 seconds before it runs out, if a
   move has longer than that, and then passes.
 - Quitting or losing the connection leaves the game for good, and that player can't win. If only one

@@ -20,6 +20,13 @@ test "each kind of verb has its event" {
   expect read("alas the queen divorced the goat").event == :jilt(:queen, :goat)
 }
 
+test "the tureen and the miller fit into a line as README.md says" {
+  expect read("the king then stole the old tureen").event == :grab(:king, :tureen)
+  expect read("the poor tureen fell in the moat").event == :roll(:tureen, :moat)
+  expect read("the miller then espoused the queen").event == :wed(:miller, :queen)
+  expect read("the miller stole the old tureen").event == :grab(:miller, :tureen)
+}
+
 test "a line is written with its pauses" {
   expect read("alas the king pursued the queen").text() == "Alas, the king pursued the queen"
   expect read("the king fell in the moat poor thing").text().ends_with("the moat, poor thing")
