@@ -34,8 +34,6 @@ pub fn choose(game: Game, seed: u64) -> Request {
 pub proof fn a_bard_never_peeks(a: Game, b: Game, seed: u64) {
   require a.looks_like(b, a.current_player().name)
   claim choose(a, seed) == choose(b, seed)
-
-  prove identical(outlook_of(a), outlook_of(b))
 }
 
 fn outlook_of(game: Game) -> Outlook {

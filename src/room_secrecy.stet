@@ -139,7 +139,6 @@ pub fn a_pass_keeps_secrets(
   (next, other) = goes_on(a, b, viewer, name, :pass) else return proof_only(true)
   a.make(name, :pass, now)
   b.make(name, :pass, now)
-  prove identical(a.game, some(next)) and identical(b.game, some(other))
   proof same_texts(next, other, viewer)
   prove a.outbox_of(viewer) == b.outbox_of(viewer)
   proof_only(a.looks_like(b, viewer))
@@ -276,7 +275,6 @@ pub fn the_clock_keeps_secrets(
   b.tick(now)
   prove identical(a.game, some(next)) and identical(b.game, some(other))
   prove a.outbox_of(viewer) == b.outbox_of(viewer)
-  prove a.clock == b.clock
   proof_only(a.looks_like(b, viewer))
 }
 
