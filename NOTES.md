@@ -16,10 +16,13 @@ None.
 9. A bard never peeks: what it chooses doesn't depend on anybody else's hand or ending.
 10. Every rule of play that binds a person binds a bard. Its hand and ending are as secret as a
     person's, though its moves may hint at them as anyone's do.
+11. A player who renames keeps their seat, their hand, their ending and the time that they had left.
+12. No two players who are in a room together have the same name.
+13. A refused `rename` changes nothing.
 
 ## Other rules
 - A name is 1 to 16 ASCII letters or digits. Case is ignored in names, commands and lines, and so
-  are punctuation and symbols in a line. Two players in one room can't share a name.
+  are punctuation and symbols in a line.
 - The default room is Tavern. Nobody can join a room while its game is under way. Between games
   anyone can, and may `start` or hold a seat for ever, since rooms have no passwords.
 - The order of play is random. After a game, its players stay in the room and can start another.
@@ -44,6 +47,18 @@ None.
 - Every refusal starts with `!`, and leaves the connection open. A command is at most 256 bytes.
 - A client is disconnected if it's silent for 10 minutes before joining, falls 64 KB behind in
   reading, or reads nothing for a minute while the server waits to send.
+
+### Renaming
+- Anybody who has joined may `rename NAME`, at any time and as often as they like. Everyone in the
+  room hears of it, and the new name is used from then on, in later games too.
+- It's refused if anybody now in the room has the name, including a bard or the player who asks.
+  Only that player hears a refusal.
+- The old name is free at once. So is the name of a player who has left the game, whose ending is
+  still revealed under it, with "(who left)".
+- A line keeps the name that it was signed with, and still belongs to the player who said it. They
+  can't answer it under a new name, and somebody who takes their old name can.
+- Renaming isn't a move. It doesn't end a turn, restart the clock, hurry or delay a bard, or change
+  the order of joining or what `--seed` deals.
 
 ### Bards
 - `invite` and `dismiss NAME` are refused during a game and before joining. So are inviting into a
