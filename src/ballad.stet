@@ -1,9 +1,11 @@
 // The ballad so far, and the village that it has made. Adding a couplet is the only way to change
 // either.
+import ./identity { PlayerId }
 import ./line { Line }
 import ./village { Obstacle, Village }
 
-pub data SignedLine { author: Text, line: Line }
+// The signature is what the author was called when they played the line.
+pub data SignedLine { author: PlayerId, signature: Text, line: Line }
 
 pub type Couplet { pub readonly first: SignedLine, pub readonly second: SignedLine }
   // It takes two players to make a couplet, and their lines rhyme.

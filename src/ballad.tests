@@ -1,9 +1,9 @@
-import ./fixtures { read_line, sample_village }
+import ./fixtures { ann, bob, read_line, sample_village }
 
 fn Ballad.sing(edit self, first: Str, second: Str) {
   @add(
-    SignedLine { author: "Ann", line: read_line(first) },
-    SignedLine { author: "Bob", line: read_line(second) },
+    SignedLine { author: ann, signature: "Ann", line: read_line(first) },
+    SignedLine { author: bob, signature: "Bob", line: read_line(second) },
   )
 }
 
@@ -49,7 +49,15 @@ test "a couplet needs a rhyme, on another word" {
 test "nobody answers their own line" {
   var ballad = Ballad.new(sample_village())
   expect ballad.add(
-    SignedLine { author: "Ann", line: read_line("the miller's goat fell in the moat") },
-    SignedLine { author: "Ann", line: read_line("and then the goat picked up the coat") },
+    SignedLine {
+      author: ann,
+      signature: "Ann",
+      line: read_line("the miller's goat fell in the moat"),
+    },
+    SignedLine {
+      author: ann,
+      signature: "Ann",
+      line: read_line("and then the goat picked up the coat"),
+    },
   ) fails Mismatch.own_line
 }

@@ -5,6 +5,7 @@ import ./ending { Ending }
 import ./game { Game, WaitingLine }
 import ./hand { Hand }
 import ./hint { Sketch }
+import ./identity { PlayerId }
 import ./line { Line }
 import ./village { Village }
 
@@ -16,7 +17,7 @@ data Outlook {
   ending: Ending,
   village: Village,
   answerable: List<WaitingLine>,
-  bards: List<Text>,
+  bards: List<PlayerId>,
   may_offer: Bool,
 }
 
@@ -32,7 +33,7 @@ pub fn choose(game: Game, seed: u64) -> Request {
 
 // What a bard chooses doesn't depend on anybody else's hand or ending, or on the cards to come.
 pub proof fn a_bard_never_peeks(a: Game, b: Game, seed: u64) {
-  require a.looks_like(b, a.current_player().name)
+  require a.looks_like(b, a.current_player().id)
   claim choose(a, seed) == choose(b, seed)
 }
 
@@ -42,7 +43,7 @@ fn outlook_of(game: Game) -> Outlook {
     hand: bard.hand,
     ending: bard.ending,
     village: game.ballad.village,
-    answerable: if game.has_answered { [] } else { game.lines_open_to(bard.name) },
+    answerable: if game.has_answered { [] } else { game.lines_open_to(bard.id) },
     bards: game.bards,
     may_offer: not game.is_last_turn(),
   }

@@ -1,5 +1,5 @@
 import ./ballad { SignedLine }
-import ./fixtures { every_line, read_line, sample_village }
+import ./fixtures { ann, bob, entrants, every_line, read_line, sample_village }
 import ./game { with_secrets }
 import ./village { Event }
 
@@ -27,17 +27,19 @@ test "each half of an ending rates 2, and the second rates 1 when its names are 
   expect rate(wedding, village_after([:wed(:snail, :goat), :go(:snail, :mill)])) == 4
 }
 
+const lark = PlayerId(2)
+
 // Lark is the other bard, and these lines are waiting, oldest first.
-fn sample_outlook(hand: Hand, lines: [(Text, Text)]) -> Outlook {
+fn sample_outlook(hand: Hand, lines: [(PlayerId, Text)]) -> Outlook {
   Outlook {
     hand,
     ending: goat_with_ring,
     village: sample_village(),
     answerable: List.filled_by(lines.size, at => WaitingLine {
       number: at + 1,
-      signed: SignedLine { author: lines[at].0, line: read_line(lines[at].1) },
+      signed: SignedLine { author: lines[at].0, signature: "Anon", line: read_line(lines[at].1) },
     }),
-    bards: ["Lark"],
+    bards: [lark],
     may_offer: true,
   }
 }
@@ -47,11 +49,11 @@ test "a tie goes to a person's line and then to the oldest, but a better couplet
 ) {
   hand = Hand { phrases: [:fell_in, :golden] }
   dull = "the golden maid pursued the king"
-  tied = sample_outlook(hand, [("Lark", dull), ("Ann", dull), ("Bob", dull)])
+  tied = sample_outlook(hand, [(lark, dull), (ann, dull), (bob, dull)])
   expect tied.best_move(seed) is :answer(2, _)
 
   helpful = "the queen fell in the mill by boat"
-  expect sample_outlook(hand, [("Ann", dull), ("Lark", helpful)]).best_move(seed) is :answer(2, _)
+  expect sample_outlook(hand, [(ann, dull), (lark, helpful)]).best_move(seed) is :answer(2, _)
 }
 
 test "a bard passes if every line would set it back, or if it has the last word" (seed: u64) {
@@ -112,7 +114,7 @@ fn model_moves(game: Game) -> List<Request> {
     sound = waiting.signed.line.last_card().sound()
     for line in lines {
       if line.last_card().sound() != sound { continue }  // This only saves time.
-      trial.answer(bard.name, waiting.number, line) catch _ { continue }
+      trial.answer(bard.id, waiting.number, line) catch _ { continue }
       rank = (model_rating(bard.ending, trial.ballad.village), is_person, -waiting.number)
       answers.push((rank, :answer(waiting.number, line)))
       trial = copy game
@@ -125,7 +127,7 @@ fn model_moves(game: Game) -> List<Request> {
 
   var offers = List<(Int, Request)>()
   for line in lines {
-    _ = trial.offer(bard.name, line) catch _ { continue }
+    _ = trial.offer(bard.id, line) catch _ { continue }
     outcome = game.ballad.village.after(line.event) else panic("a legal line can happen")
     offers.push((model_rating(bard.ending, outcome), :say(line)))
     trial = copy game
@@ -139,11 +141,11 @@ fn model_moves(game: Game) -> List<Request> {
 }
 
 fn Game.make(edit self, request: Request) {
-  name = @current_player().name
+  id = @current_player().id
   match request {
-    :say(line) => _ = @offer(name, line)
-    :answer(number, line) => @answer(name, number, line)
-    :pass => @pass(name)
+    :say(line) => _ = @offer(id, line)
+    :answer(number, line) => @answer(id, number, line)
+    :pass => @pass(id)
     else => panic("that isn't a move")
   }
 }
@@ -151,8 +153,9 @@ fn Game.make(edit self, request: Request) {
 // Ann and Bob count as people, though they're played as bards too.
 fn mixed_game(players: Int, seed: Int) -> Game {
   names: List<Text> = ["Ann", "Lark", "Wren", "Bob", "Finch", "Robin"]
-  bards = names[..players].filter(name => name != "Ann" and name != "Bob")
-  Game.new(names[..players], game.rounds_for(players), seed, bards)
+  seated = entrants(names[..players])
+  bards = seated.filter(each => each.name != "Ann" and each.name != "Bob").map(each => each.id)
+  Game.new(seated, game.rounds_for(players), seed, bards)
 }
 
 test "in whole games, every move is one that the slow model allows" {
@@ -173,7 +176,7 @@ test "a bard's move is accepted, and is the same whatever the others hold or wan
   while not game.is_over() {
     var twin = copy game
     for seat, player in game.players {
-      if game.is_turn_of(player.name) { continue }
+      if game.is_turn_of(player.id) { continue }
       ending = Ending.dealt(Village.scattered(edit rng), edit rng)
       twin = with_secrets(twin, seat, Hand.dealt(edit rng), ending)
     }

@@ -1,8 +1,19 @@
 // What the tests of several modules share.
 import ./cards { Card }
+import ./game { Entrant }
 import ./hand { Hand }
+import ./identity { PlayerId }
 import ./line { Line }
 import ./village { Village }
+
+// The ids that a room gives to the first three who sit down.
+pub const ann = PlayerId(0)
+pub const bob = PlayerId(1)
+pub const cy = PlayerId(2)
+
+pub fn entrants(names: [Text]) -> List<Entrant> {
+  List.filled_by(names.size, at => Entrant { id: PlayerId(at), name: names[at] })
+}
 
 // The miller and the quill are at the mill, the king and the ring at the spring, the queen and the
 // tureen on the green, the maid and the spade in the glade, the goat, the snail and the ale in the

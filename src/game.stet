@@ -7,18 +7,21 @@ import ./ballad { Ballad, Mismatch, SignedLine }
 import ./cards { Phrase }
 import ./ending { Ending }
 import ./hand { Hand }
+import ./identity { PlayerId }
 import ./line { Line }
 import ./village { Obstacle, Village }
 
 pub const min_players = 2
 
-pub data Player { name: Text, hand: Hand, ending: Ending, has_left: Bool = false }
+pub data Entrant { id: PlayerId, name: Text }
+
+pub data Player { id: PlayerId, name: Text, hand: Hand, ending: Ending, has_left: Bool = false }
 
 pub data WaitingLine { number: Int, signed: SignedLine }
 
 pub type Game {
-  pub readonly players: List<Player>,   // in the order of play
-  pub readonly bards: List<Text> = [],  // the players that the server runs
+  pub readonly players: List<Player>,       // in the order of play
+  pub readonly bards: List<PlayerId> = [],  // the players that the server runs
   pub readonly rounds: Size,
   pub readonly ballad: Ballad,
   pub readonly waiting: List<WaitingLine> = [],
@@ -30,15 +33,17 @@ pub type Game {
   // Only an answer changes the village or the ballad.
   claim every method except [answer] { identical(@ballad, old @ballad) }
 
-  // A name stands for one player, so nobody plays from, or is shown, a namesake's hand.
-  claim @players.size >= min_players and @players.all_distinct(player => player.name)
+  // An id stands for one player, so nobody plays from, or is shown, another's hand.
+  claim @players.size >= min_players and @players.all_distinct(player => player.id)
+  claim @players.all_distinct(player => player.name)
 
   // Everyone keeps their seat and their ending, and only the player in turn gets new cards.
   claim every method {
     @rounds == old @rounds
       and @players.size == old @players.size
       and every seat, was in old @players {
-        @players[seat].name == was.name
+        @players[seat].id == was.id
+          and @players[seat].name == was.name
           and @players[seat].ending == was.ending
           and (seat == (old self).seat() or @players[seat].hand == was.hand)
       }
@@ -71,26 +76,34 @@ pub fn rounds_for(players: Int) -> Size {
   if players <= 3 { 5 } else { 4 }
 }
 
-pub fn Game.new(names: [Text], rounds: Size, seed: i128, bards: [Text] = []) -> Game {
-  require names.size >= min_players
-  require every at, name in names {
-    every earlier in 0..at { names[earlier] != name }
+pub fn Game.new(entrants: [Entrant], rounds: Size, seed: i128, bards: [PlayerId] = []) -> Game {
+  require entrants.size >= min_players
+  require every at, each in entrants {
+    every earlier in 0..at {
+      entrants[earlier].id != each.id and entrants[earlier].name != each.name
+    }
   }
 
   // A game begins with everyone present, and nothing said or sung.
-  claim result.players.size == names.size
-  claim every player in result.players { names.has(player.name) and not player.has_left }
+  claim result.players.size == entrants.size
+  claim every player in result.players {
+    entrants.has(Entrant { id: player.id, name: player.name }) and not player.has_left
+  }
+
   claim result.waiting == [] and result.ballad.couplets == []
 
   var rng = random.new(seed)
   village = Village.scattered(edit rng)
   var players = List<Player>()
-  for at, name in names {
+  for at, entrant in entrants {
     invariant players.size == at
-    invariant every seat, player in players { player.name == names[seat] and not player.has_left }
+    invariant every seat, player in players {
+      player.id == entrants[seat].id and player.name == entrants[seat].name and not player.has_left
+    }
 
     players.push(Player {
-      name,
+      id: entrant.id,
+      name: entrant.name,
       hand: Hand.dealt(edit rng),
       ending: Ending.dealt(village, edit rng),
     })
@@ -98,6 +111,7 @@ pub fn Game.new(names: [Text], rounds: Size, seed: i128, bards: [Text] = []) -> 
 
   spec unshuffled = players
   rng.shuffle(edit players)
+  proof permutation_distinct(players, unshuffled, player => player.id)
   proof permutation_distinct(players, unshuffled, player => player.name)
   Game { players, bards, rounds, ballad: Ballad.new(village), rng }
 }
@@ -119,16 +133,14 @@ pub fn Game.round(self) -> Int { @turn / @players.size + 1 }
 
 pub fn Game.current_player(self) -> read Player { @players[@seat()] }
 
-pub fn Game.is_turn_of(self, name: Str) -> Bool {
-  not @is_over() and @current_player().name == name
-}
+pub fn Game.is_turn_of(self, id: PlayerId) -> Bool { not @is_over() and @current_player().id == id }
 
-pub fn Game.is_bards_turn(self) -> Bool { @bards.has(@current_player().name) }
+pub fn Game.is_bards_turn(self) -> Bool { @bards.has(@current_player().id) }
 
-pub fn Game.player(self, name: Str) -> read Player {
-  claim result.name == name and @players.has(result)
+pub fn Game.player(self, id: PlayerId) -> read Player {
+  claim result.id == id and @players.has(result)
 
-  @players.first_where(player => player.name == name) else panic("only a player is looked up")
+  @players.first_where(player => player.id == id) else panic("only a player is looked up")
 }
 
 fn Game.end_turn(edit self) {
@@ -149,15 +161,19 @@ spec fn Game.has_moved_on_from(self, turn: Int) -> Bool {
 
 // ## Moves
 
-spec fn Game.may_play(self, name: Str, line: Line) -> Bool {
-  @is_turn_of(name) and every player in @players {
-    if player.name == name { player.hand.covers(line) }
+spec fn Game.may_play(self, id: PlayerId, line: Line) -> Bool {
+  @is_turn_of(id) and every player in @players {
+    if player.id == id { player.hand.covers(line) }
   }
 }
 
-fn Game.check_may_play(self, name: Str, line: Line) {
-  if not @is_turn_of(name) { fail Refusal.not_your_turn }
+fn Game.check_may_play(self, id: PlayerId, line: Line) {
+  if not @is_turn_of(id) { fail Refusal.not_your_turn }
   if @current_player().hand.missing_for(line) is some(phrase) { fail Refusal.not_in_hand(phrase) }
+}
+
+fn Game.signed_by(self, id: PlayerId, line: Line) -> SignedLine {
+  SignedLine { author: id, signature: @player(id).name, line }
 }
 
 spec fn Game.has_spent(self, before: Game, line: Line) -> Bool {
@@ -184,36 +200,36 @@ fn Game.spend_cards(edit self, line: Line) {
 }
 
 // Leaves a line waiting for an answer, ends the turn, and returns the line's number.
-pub fn Game.offer(edit self, name: Str, line: Line) -> Int fails Refusal {
+pub fn Game.offer(edit self, id: PlayerId, line: Line) -> Int fails Refusal {
   claim succeeds
-    == ((old self).may_play(name, line)
+    == ((old self).may_play(id, line)
       and not (old self).is_last_turn()
       and (old @ballad).village.obstacle_to(line.event) is none)
   claim if succeeds {
     @waiting
-      == old @waiting + [WaitingLine { number: result, signed: SignedLine { author: name, line } }]
+      == old @waiting + [WaitingLine { number: result, signed: (old self).signed_by(id, line) }]
   }
 
   claim if succeeds { result > old @lines_offered }
   claim if succeeds { @has_spent(old self, line) and @has_moved_on_from(old @turn) }
   claim if fails { identical(self, old self) }
 
-  @check_may_play(name, line)
+  @check_may_play(id, line)
   if @is_last_turn() { fail Refusal.too_late_to_offer }
   if @ballad.village.obstacle_to(line.event) is some(obstacle) {
     fail Refusal.cannot_happen(obstacle)
   }
 
   @lines_offered += 1
-  @waiting.push(WaitingLine { number: @lines_offered, signed: SignedLine { author: name, line } })
+  @waiting.push(WaitingLine { number: @lines_offered, signed: @signed_by(id, line) })
   @spend_cards(line)
   @end_turn()
   @lines_offered
 }
 
 // Nobody answers their own line.
-pub fn Game.lines_open_to(self, name: Str) -> List<WaitingLine> {
-  @waiting.filter(each => each.signed.author != name)
+pub fn Game.lines_open_to(self, id: PlayerId) -> List<WaitingLine> {
+  @waiting.filter(each => each.signed.author != id)
 }
 
 fn Game.waiting_line(self, number: Int) -> SignedLine? {
@@ -226,19 +242,19 @@ fn Game.waiting_line(self, number: Int) -> SignedLine? {
 }
 
 // Completes the waiting line that has this number, so that both lines happen.
-pub fn Game.answer(edit self, name: Str, number: Int, line: Line) fails Refusal {
+pub fn Game.answer(edit self, id: PlayerId, number: Int, line: Line) fails Refusal {
   claim succeeds
-    == ((old self).may_play(name, line)
+    == ((old self).may_play(id, line)
       and not old @has_answered
       and (old self).waiting_line(number) is some(first)
-      and (old @ballad).accepts(first, SignedLine { author: name, line }))
+      and (old @ballad).accepts(first, (old self).signed_by(id, line)))
 
   // The ballad gains just these two lines, and the first can't be answered again.
   claim if succeeds {
     @ballad.couplets.last() is some(couplet)
       and @ballad.couplets == old @ballad.couplets + [couplet]
       and (old self).waiting_line(number) == couplet.first
-      and couplet.second == SignedLine { author: name, line }
+      and couplet.second == (old self).signed_by(id, line)
       and @waiting_line(number) is none
   }
 
@@ -261,10 +277,10 @@ pub fn Game.answer(edit self, name: Str, number: Int, line: Line) fails Refusal 
   // A refused answer costs no card and no turn, and leaves the first line waiting.
   claim if fails { identical(self, old self) }
 
-  @check_may_play(name, line)
+  @check_may_play(id, line)
   if @has_answered { fail Refusal.already_answered }
   first = @waiting_line(number) else fail Refusal.no_such_line(number)
-  @ballad.add(first, SignedLine { author: name, line }) catch e { fail Refusal.mismatch(e) }
+  @ballad.add(first, @signed_by(id, line)) catch e { fail Refusal.mismatch(e) }
 
   @waiting.retain(each => each.number != number)
   @spend_cards(line)
@@ -273,34 +289,33 @@ pub fn Game.answer(edit self, name: Str, number: Int, line: Line) fails Refusal 
 }
 
 // Ends the turn with no line, in exchange for a new hand.
-pub fn Game.pass(edit self, name: Str) fails Refusal {
-  claim succeeds == (old self).is_turn_of(name)
+pub fn Game.pass(edit self, id: PlayerId) fails Refusal {
+  claim succeeds == (old self).is_turn_of(id)
   claim if succeeds { @has_moved_on_from(old @turn) } else { identical(self, old self) }
   claim if succeeds { @players[(old self).seat()].hand == next_hand(old @rng) }
 
-  if not @is_turn_of(name) { fail Refusal.not_your_turn }
+  if not @is_turn_of(id) { fail Refusal.not_your_turn }
   seat = @seat()
   @players[seat].hand = Hand.dealt(edit @rng)
   @end_turn()
 }
 
 // The player's lines go on waiting, and their turns are skipped.
-pub fn Game.leave(edit self, name: Str) {
+pub fn Game.leave(edit self, id: PlayerId) {
   claim every seat, was in old @players {
-    @players[seat].has_left == (was.has_left or was.name == name)
-      and @players[seat].hand == was.hand
+    @players[seat].has_left == (was.has_left or was.id == id) and @players[seat].hand == was.hand
   }
 
   // It only ends a turn if that's the leaver's own.
-  claim if (old self).is_turn_of(name) {
+  claim if (old self).is_turn_of(id) {
     @has_moved_on_from(old @turn)
   } else {
     @turn == old @turn and @has_answered == old @has_answered
   }
 
-  was_their_turn = @is_turn_of(name)
+  was_their_turn = @is_turn_of(id)
   for edit player in @players {
-    if player.name == name { player.has_left = true }
+    if player.id == id { player.has_left = true }
   }
 
   if was_their_turn { @end_turn() }

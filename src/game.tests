@@ -1,4 +1,4 @@
-import ./fixtures { read_line, sample_village }
+import ./fixtures { ann, bob, cy, entrants, read_line, sample_village }
 
 const goat_in_moat = "the miller's goat fell in the moat"
 const goat_takes_coat = "and then the goat picked up the coat"
@@ -10,9 +10,14 @@ fn sample_game(rounds: Size) -> Game {
   coat = Ending { traveler: :goat, destination: :moat, fortune: :owns(:goat, :coat) }
   Game {
     players: [
-      Player { name: "Ann", hand, ending: coat },
-      Player { name: "Bob", hand, ending: Ending { ..coat, fortune: :owns(:goat, :ring) } },
-      Player { name: "Cy", hand, ending: coat },
+      Player { id: ann, name: "Ann", hand, ending: coat },
+      Player {
+        id: bob,
+        name: "Bob",
+        hand,
+        ending: Ending { ..coat, fortune: :owns(:goat, :ring) },
+      },
+      Player { id: cy, name: "Cy", hand, ending: coat },
     ],
     rounds,
     ballad: Ballad.new(sample_village()),
@@ -24,20 +29,19 @@ fn sample_game(rounds: Size) -> Game {
 fn Game.pass_to_the_end(edit self) -> List<Text> {
   var names = List<Text>()
   while not @is_over() {
-    name = @current_player().name
-    @pass(name)
-    names.push(name)
+    names.push(@current_player().name)
+    @pass(@current_player().id)
   }
 
   names
 }
 
 // The goat ends up in the moat with the coat. These players leave just before the end.
-pub fn finished_game(leavers: [Text]) -> Game {
+pub fn finished_game(leavers: [PlayerId]) -> Game {
   var game = sample_game(2)
-  _ = game.offer("Ann", read_line(goat_in_moat))
-  game.answer("Bob", 1, read_line(goat_takes_coat))
-  for name in leavers { game.leave(name) }
+  _ = game.offer(ann, read_line(goat_in_moat))
+  game.answer(bob, 1, read_line(goat_takes_coat))
+  for id in leavers { game.leave(id) }
   _ = game.pass_to_the_end()
   game
 }
@@ -46,14 +50,14 @@ fn Game.winner_names(self) -> List<Text> { @winners().map(player => player.name)
 
 test "a line waits, for as long as it takes, and happens when it's answered" {
   var game = sample_game(2)
-  expect game.offer("Ann", read_line(goat_in_moat)) == 1
-  game.pass("Bob")
+  expect game.offer(ann, read_line(goat_in_moat)) == 1
+  game.pass(bob)
   expect game.ballad.village == sample_village()
 
-  game.answer("Cy", 1, read_line(goat_takes_coat))
+  game.answer(cy, 1, read_line(goat_takes_coat))
   expect game.ballad.village.place_of(:goat) == :moat and game.waiting == []
-  expect not game.player("Ann").hand.phrases.has(:fell_in)
-  expect not game.player("Cy").hand.phrases.has(:picked_up)
+  expect not game.player(ann).hand.phrases.has(:fell_in)
+  expect not game.player(cy).hand.phrases.has(:picked_up)
 
   _ = game.pass_to_the_end()
   expect game.winner_names() == ["Ann", "Cy"]
@@ -61,39 +65,37 @@ test "a line waits, for as long as it takes, and happens when it's answered" {
 
 test "moves out of turn, or without the cards, are refused" {
   var game = sample_game(2)
-  expect game.offer("Bob", read_line(goat_in_moat)) fails :not_your_turn
-  expect game.pass("Bob") fails :not_your_turn
-  expect game.offer("Ann", read_line("the golden goat fell in the moat")) fails :not_in_hand(
-    :golden
-  )
-  expect game.offer("Ann", read_line(goat_takes_coat)) fails :cannot_happen(:out_of_reach(_, _))
-  expect game.answer("Ann", 1, read_line(goat_in_moat)) fails :no_such_line(1)
+  expect game.offer(bob, read_line(goat_in_moat)) fails :not_your_turn
+  expect game.pass(bob) fails :not_your_turn
+  expect game.offer(ann, read_line("the golden goat fell in the moat")) fails :not_in_hand(:golden)
+  expect game.offer(ann, read_line(goat_takes_coat)) fails :cannot_happen(:out_of_reach(_, _))
+  expect game.answer(ann, 1, read_line(goat_in_moat)) fails :no_such_line(1)
 }
 
 test "a turn has one answer, and then goes on" {
   var game = sample_game(2)
-  _ = game.offer("Ann", read_line(goat_in_moat))
-  _ = game.offer("Bob", read_line("the miller's king fell in the green"))
-  game.answer("Cy", 1, read_line(goat_takes_coat))
+  _ = game.offer(ann, read_line(goat_in_moat))
+  _ = game.offer(bob, read_line("the miller's king fell in the green"))
+  game.answer(cy, 1, read_line(goat_takes_coat))
   expect game.answer(
-    "Cy",
+    cy,
     2,
     read_line("the miller's goat fell in the green"),
   ) fails :already_answered
-  expect game.offer("Cy", read_line("the miller's goat fell in the green")) == 3
-  expect game.is_turn_of("Ann") and not game.has_answered
+  expect game.offer(cy, read_line("the miller's goat fell in the green")) == 3
+  expect game.is_turn_of(ann) and not game.has_answered
 }
 
 test "the opener has the last word, which can only be an answer" {
   var game = sample_game(1)
-  game.pass("Ann")
-  _ = game.offer("Bob", read_line(goat_in_moat))
-  game.pass("Cy")
+  game.pass(ann)
+  _ = game.offer(bob, read_line(goat_in_moat))
+  game.pass(cy)
   game.players[0].hand = sample_game(1).players[0].hand
-  expect game.offer("Ann", read_line(goat_in_moat)) fails :too_late_to_offer
-  game.answer("Ann", 1, read_line(goat_takes_coat))
+  expect game.offer(ann, read_line(goat_in_moat)) fails :too_late_to_offer
+  game.answer(ann, 1, read_line(goat_takes_coat))
   expect game.is_over()
-  expect game.pass(each("Ann", "Bob")) fails :not_your_turn
+  expect game.pass(each(ann, bob)) fails :not_your_turn
 }
 
 test "everyone gets their rounds, and a silent game has no winner" {
@@ -110,7 +112,8 @@ test rounds_for {
 }
 
 test "anyone may be the one to open" {
-  openers = List.filled_by(30, seed => Game.new(["Ann", "Bob", "Cy"], 1, seed).players[0].name)
+  openers =
+    List.filled_by(30, seed => Game.new(entrants(["Ann", "Bob", "Cy"]), 1, seed).players[0].name)
   expect Set.of(openers).size == 3
 }
 
@@ -119,7 +122,7 @@ test "two players' secrets match no more often than chance would have it" {
   names: List<Text> = ["Ann", "Bob", "Cy", "Dee", "Eve", "Flo"]
   var pairs = List<(Player, Player)>()
   for seed in 0..600 {
-    players = Game.new(names, 1, seed).players
+    players = Game.new(entrants(names), 1, seed).players
     for seat, player in players {
       for other in players[..seat] { pairs.push((player, other)) }
     }
@@ -134,31 +137,31 @@ test "two players' secrets match no more often than chance would have it" {
 
 test "a pass brings a whole new hand" {
   var game = sample_game(2)
-  game.pass("Ann")
-  expect game.player("Ann").hand.phrases.size == 11
+  game.pass(ann)
+  expect game.player(ann).hand.phrases.size == 11
 }
 
 test "a player who leaves is skipped and can't win, but their line can be answered" {
   var game = sample_game(2)
-  _ = game.offer("Ann", read_line(goat_in_moat))
-  game.leave("Ann")
-  game.answer("Bob", 1, read_line(goat_takes_coat))
+  _ = game.offer(ann, read_line(goat_in_moat))
+  game.leave(ann)
+  game.answer(bob, 1, read_line(goat_takes_coat))
   expect game.pass_to_the_end() == ["Bob", "Cy", "Bob", "Cy"]
   expect game.winner_names() == ["Cy"]
 }
 
 test "leaving passes the turn on, and ends the game if only one is left" {
   var game = sample_game(2)
-  game.leave("Ann")
-  expect game.is_turn_of("Bob")
-  game.leave("Cy")
+  game.leave(ann)
+  expect game.is_turn_of(bob)
+  game.leave(cy)
   expect game.is_over()
 }
 
 test "a game of any size goes on for as long as two players stay" {
   names: List<Text> = List.filled_by(each(2..=6), number => "P{number}")
-  var game = Game.new(names, 2, 1)
-  for name in names[2..] { game.leave(name) }
+  var game = Game.new(entrants(names), 2, 1)
+  for leaver in entrants(names)[2..] { game.leave(leaver.id) }
   expect game.pass_to_the_end().count(name => name == "P0") >= 2
 }
 

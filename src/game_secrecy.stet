@@ -3,15 +3,15 @@
 part of game
 
 // The two games differ at most in the other players' hands and endings, and in the cards to come.
-pub spec fn Game.looks_like(self, other: Game, viewer: Str) -> Bool {
+pub spec fn Game.looks_like(self, other: Game, viewer: PlayerId) -> Bool {
   identical(self, Game { ..other, players: @players, rng: @rng })
     and same_seats(@players, other.players)
-    and every seat, player in @players { player.name != viewer or player == other.players[seat] }
+    and every seat, player in @players { player.id != viewer or player == other.players[seat] }
 }
 
 spec fn same_seats(a: [Player], b: [Player]) -> Bool {
   a.size == b.size and every seat, player in a {
-    player.name == b[seat].name and player.has_left == b[seat].has_left
+    player.id == b[seat].id and player.name == b[seat].name and player.has_left == b[seat].has_left
   }
 }
 
@@ -36,14 +36,14 @@ pub type Move = offer(Line) | answer(Int, Line) | pass | leave
 pub type Outcome = made(Game) | refused(Refusal)
 
 // A claim can't call a method that edits, so this makes the move in a copy.
-pub fn Game.outcome_of(self, name: Str, move: Move) -> Outcome {
+pub fn Game.outcome_of(self, id: PlayerId, move: Move) -> Outcome {
   var game = copy self
   {
     match move {
-      :offer(line) => _ = game.offer(name, line)
-      :answer(number, line) => game.answer(name, number, line)
-      :pass => game.pass(name)
-      :leave => game.leave(name)
+      :offer(line) => _ = game.offer(id, line)
+      :answer(number, line) => game.answer(id, number, line)
+      :pass => game.pass(id)
+      :leave => game.leave(id)
     }
   } catch refusal {
     return :refused(refusal)
@@ -53,12 +53,12 @@ pub fn Game.outcome_of(self, name: Str, move: Move) -> Outcome {
 }
 
 // Once a game is over, its endings are read out.
-pub spec fn Game.ends_or_looks_like(self, other: Game, viewer: Str) -> Bool {
+pub spec fn Game.ends_or_looks_like(self, other: Game, viewer: PlayerId) -> Bool {
   @is_over() == other.is_over() and (@is_over() or @looks_like(other, viewer))
 }
 
 // Whether my move is refused, and why, doesn't depend on anyone else's secrets.
-pub proof fn a_refusal_keeps_secrets(a: Game, b: Game, viewer: Str, move: Move) {
+pub proof fn a_refusal_keeps_secrets(a: Game, b: Game, viewer: PlayerId, move: Move) {
   require a.looks_like(b, viewer)
   claim if a.outcome_of(viewer, move) is :refused(refusal) {
     b.outcome_of(viewer, move) is :refused(same) and same == refusal
@@ -68,16 +68,15 @@ pub proof fn a_refusal_keeps_secrets(a: Game, b: Game, viewer: Str, move: Move) 
 }
 
 // Nor does anything that I can see after a move, whoever made it.
-pub proof fn a_move_keeps_secrets(a: Game, b: Game, viewer: Str, name: Str, move: Move) {
+pub proof fn a_move_keeps_secrets(a: Game, b: Game, viewer: PlayerId, id: PlayerId, move: Move) {
   require a.looks_like(b, viewer) and a.draws_like(b)
-  claim if a.outcome_of(name, move) returns :made(next)
-      and b.outcome_of(name, move) returns :made(other) {
+  claim if a.outcome_of(id, move) returns :made(next)
+      and b.outcome_of(id, move) returns :made(other) {
     next.ends_or_looks_like(other, viewer)
   }
 
   as_many_stay(a.players, b.players)
-  if a.outcome_of(name, move) returns :made(next)
-      and b.outcome_of(name, move) returns :made(other) {
+  if a.outcome_of(id, move) returns :made(next) and b.outcome_of(id, move) returns :made(other) {
     prove same_seats(next.players, other.players) by { cases move }
     as_many_stay(next.players, other.players)
     prove (next.turn == a.turn) == (other.turn == a.turn) by { cases move }
@@ -86,7 +85,7 @@ pub proof fn a_move_keeps_secrets(a: Game, b: Game, viewer: Str, name: Str, move
     prove next.waiting == other.waiting by { cases move }
     prove identical(next.ballad, other.ballad) by { cases move }
     prove every seat, player in next.players {
-      player.name != viewer or player == other.players[seat]
+      player.id != viewer or player == other.players[seat]
     } by {
       cases move
     }

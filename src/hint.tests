@@ -1,23 +1,22 @@
 import ./ending { Ending }
-import ./fixtures { every_line }
+import ./fixtures { entrants, every_line }
 import ./game { Game, rounds_for }
 
 fn new_game(players: Int, rounds: Size, seed: Int) -> Game {
-  Game.new(List.filled_by(players, i => "P{i}"), rounds, seed)
+  Game.new(entrants(List.filled_by(players, i => "P{i}")), rounds, seed)
 }
 
 test "the game accepts every hint, and a new hand always has a line to offer" (seed: Int) {
   var game = new_game(3, 3, seed), rng = random.new(seed)
   while not game.is_over() {
-    name = game.current_player().name
-    hint =
-      answer_to(game.lines_open_to(name), game.player(name).hand, game.ballad.village, edit rng)
-    if hint is some((number, line)) { game.answer(name, number, line) }
+    id = game.current_player().id
+    hint = answer_to(game.lines_open_to(id), game.player(id).hand, game.ballad.village, edit rng)
+    if hint is some((number, line)) { game.answer(id, number, line) }
     if game.is_over() or game.is_last_turn() { break }
 
-    offer = line_to_offer(game.player(name).hand, game.ballad.village, edit rng)
+    offer = line_to_offer(game.player(id).hand, game.ballad.village, edit rng)
     expect offer is not none
-    if offer is some(line) { _ = game.offer(name, line) }
+    if offer is some(line) { _ = game.offer(id, line) }
   }
 }
 
@@ -72,7 +71,7 @@ fn answer_greedily(edit game: Game, edit rng: Rng) {
   village = game.ballad.village
   var best: (Int, Line)? = none, to_beat = progress(player.ending, village) - 1
   sketches = shuffled_sketches(player.hand, edit rng)
-  for waiting in game.lines_open_to(player.name) {
+  for waiting in game.lines_open_to(player.id) {
     midway = village.after(waiting.signed.line.event) else continue
     for sketch in sketches {
       gain = progress(player.ending, midway.after(sketch.event) else continue)
@@ -82,7 +81,7 @@ fn answer_greedily(edit game: Game, edit rng: Rng) {
     }
   }
 
-  if best is some((number, line)) { game.answer(player.name, number, line) }
+  if best is some((number, line)) { game.answer(player.id, number, line) }
 }
 
 fn offer_greedily(edit game: Game, edit rng: Rng) {
@@ -97,9 +96,9 @@ fn offer_greedily(edit game: Game, edit rng: Rng) {
   }
 
   if best is some(line) and not game.is_last_turn() {
-    _ = game.offer(player.name, line)
+    _ = game.offer(player.id, line)
   } else {
-    game.pass(player.name)
+    game.pass(player.id)
   }
 }
 

@@ -5,9 +5,10 @@ import random { Rng }
 import ./advice
 import ./bard
 import ./command { Name, Request }
-import ./game { Game, Move, Refusal, WaitingLine, min_players, rounds_for }
+import ./game { Entrant, Game, Move, Refusal, WaitingLine, min_players, rounds_for }
 import ./hand { Hand }
 import ./hint
+import ./identity { PlayerId }
 import ./line { Line }
 import ./prose { listed }
 import ./view
@@ -29,7 +30,7 @@ const too_far_behind = "! You fell too far behind.\n"
 pub data Outbox { text: Text = "", is_last: Bool = false }
 
 // A bard reads nothing, so it has no outbox.
-data Member { name: Name, outbox: Outbox? }
+data Member { id: PlayerId, name: Name, outbox: Outbox? }
 
 fn Member.is_bard(self) -> Bool { @outbox is none }
 
@@ -46,10 +47,15 @@ pub type Room {
   bard_rng: Rng,  // kept apart, so that bards don't change what's dealt or hinted
   turn_time: Duration,
   members: List<Member> = [],  // in the order that they came
+  ids_given: Size = 0,
   game: Game? = none,
   clock: TurnClock? = none,
 }
-  // A name stands for one member, so nobody is sent a namesake's news.
+  // An id stands for one member, so nobody is sent another's news.
+  claim @members.all_distinct(member => member.id)
+  claim every member in @members { Int(member.id) < @ids_given }
+
+  // No two players who are in a room together have the same name.
   claim @members.all_distinct(member => member.name)
   claim @members.size <= max_players
 
@@ -64,7 +70,7 @@ pub fn Room.is_deserted(self) -> Bool { @members.all(member => member.is_bard())
 
 // ## Coming and going
 
-pub fn Room.join(edit self, name: Name) {
+pub fn Room.join(edit self, name: Name) -> PlayerId {
   // Nobody slips into a game, even under the name of a player who has left it.
   claim if old @game is not none { fails and identical(self, old self) }
 
@@ -86,7 +92,7 @@ pub fn Room.join(edit self, name: Name) {
     @dismiss(newest_bard.name)
   }
 
-  @seat(Member { name, outbox: Outbox {} })
+  @seat(name, Outbox {})
 }
 
 fn Room.invite(edit self) {
@@ -98,7 +104,7 @@ fn Room.invite(edit self) {
 
   name = bard.names.first_where(each => not @has_member(each))
     else panic("there are as many names as seats")
-  @seat(Member { name, outbox: none })
+  _ = @seat(name, none)
 }
 
 fn Room.dismiss(edit self, name: Str) {
@@ -111,73 +117,78 @@ fn Room.dismiss(edit self, name: Str) {
     else fail Refused { reason: "No bard here is called {name}." }
 
   @tell_everyone("{leaver.title()} has left.")
-  @remove_member(name)
+  @remove_member(leaver.id)
 }
 
 spec fn Room.has_the_people_of(self, before: Room) -> Bool {
-  every name: Text {
-    before.outbox_of(name) is none or @outbox_of(name) is not none
-  }
+  every id: PlayerId { before.outbox_of(id) is none or @outbox_of(id) is not none }
 }
 
 fn Room.has_member(self, name: Str) -> Bool { @members.any(member => member.name == name) }
 
-fn Room.seat(edit self, member: Member) {
-  proved require @members.size < max_players and not @has_member(member.name)
+// Who is here, and what they're called.
+spec fn Room.roster(self) -> [(PlayerId, Name)] { @members.map(member => (member.id, member.name)) }
 
+fn Room.seat(edit self, name: Name, outbox: Outbox?) -> PlayerId {
+  proved require @members.size < max_players and not @has_member(name)
+
+  member = Member { id: PlayerId(@ids_given), name, outbox }
+  @ids_given += 1
   @members.push(member)
   here = listed(@members.map(each => each.title()))
   @tell_everyone("{member.title()} has joined {@name}. Here now: {here}.")
+  member.id
 }
 
-pub fn Room.leave(edit self, name: Str, now: MonotonicTime) {
-  @remove_member(name)
+pub fn Room.leave(edit self, id: PlayerId, now: MonotonicTime) {
+  name = @name_of(id)
+  @remove_member(id)
   @tell_everyone("{name} has left.")
   edit game = @game else return
-  was_their_turn = game.is_turn_of(name)
-  game.leave(name)
+  was_their_turn = game.is_turn_of(id)
+  game.leave(id)
   if was_their_turn or game.is_over() { @announce_turn() }
   @wind_clock(now)
 }
 
-fn Room.remove_member(edit self, name: Str) {
+fn Room.remove_member(edit self, id: PlayerId) {
   claim identical(self, Room { ..old self, members: @members })
-  claim every each: Text {
-    @outbox_of(each) == if each == name { none } else { (old self).outbox_of(each) }
+  claim every each: PlayerId {
+    @outbox_of(each) == if each == id { none } else { (old self).outbox_of(each) }
   }
 
-  @members.retain(member => member.name != name)
+  @members.retain(member => member.id != id)
 }
 
 // ## Playing
 
 // Carries out a player's request, or tells them why not.
-pub fn Room.handle(edit self, name: Str, request: Request, now: MonotonicTime) {
-  @carry_out(name, request) catch e {
+pub fn Room.handle(edit self, id: PlayerId, request: Request, now: MonotonicTime) {
+  @carry_out(id, request) catch e {
     reason = match e {
       Refused(refused) => refused.reason
       Refusal(refusal) => advice.on_refusal(refusal)
     }
 
-    @tell(name, "! {reason}")
+    @tell(id, "! {reason}")
   }
 
   @wind_clock(now)
 }
 
-fn Room.carry_out(edit self, name: Str, request: Request) {
+fn Room.carry_out(edit self, id: PlayerId, request: Request) {
   match request {
     :invite => @invite()
-    :dismiss(bard_name) => @dismiss(bard_name)
+    :dismiss(name) => @dismiss(name)
     :start => @start()
-    :say(line) => @say(name, line)
-    :answer(number, line) => @answer(name, number, line)
-    :pass => @pass(name)
-    :hint => @give_hint(name)
-    :look => @tell(name, view.of_village(@current_game().ballad.village))
-    :hand => @tell(name, secrets_of(@current_game(), name))
-    :lines => @tell(name, waiting_lines(@current_game()))
-    :ballad => @tell(name, view.of_ballad(@current_game().ballad))
+    :say(line) => @say(id, line)
+    :answer(number, line) => @answer(id, number, line)
+    :pass => @pass(id)
+    :hint => @give_hint(id)
+    :look => @tell(id, view.of_village(@current_game().ballad.village))
+    :hand => @tell(id, secrets_of(@current_game(), id))
+    :lines => @tell(id, waiting_lines(@current_game()))
+    :ballad => @tell(id, view.of_ballad(@current_game().ballad))
   }
 }
 
@@ -185,8 +196,8 @@ fn Room.current_game(self) -> edit Game fails Refused {
   @game else fail Refused { reason: "No game has begun. Type start when everyone is here." }
 }
 
-fn secrets_of(game: Game, name: Str) -> Text {
-  player = game.player(name)
+fn secrets_of(game: Game, id: PlayerId) -> Text {
+  player = game.player(id)
   "{view.of_hand(player.hand)}\n{view.of_ending(player.ending, game.ballad.village)}"
 }
 
@@ -198,9 +209,9 @@ fn Room.start(edit self) {
     fail Refused { reason: "It takes two to make a couplet. Type invite to play with a bard." }
   }
 
-  names: List<Text> = @members.map(member => Text(member.name))
-  bards = @members.filter(member => member.is_bard()).map(member => Text(member.name))
-  @begin(Game.new(names, rounds_for(names.size), @rng.next(), bards))
+  entrants = @members.map(member => Entrant { id: member.id, name: member.name })
+  bards = @members.filter(member => member.is_bard()).map(member => member.id)
+  @begin(Game.new(entrants, rounds_for(entrants.size), @rng.next(), bards))
 }
 
 fn Room.begin(edit self, game: Game) {
@@ -213,56 +224,58 @@ fn Room.begin(edit self, game: Game) {
 }
 
 fn order_of_play(game: Game) -> Text {
-  listed(game.players.map(player => view.of_name(player.name, game.bards.has(player.name))))
+  listed(game.players.map(player => view.of_name(player.name, game.bards.has(player.id))))
 }
 
 // The opener is left out, and is shown the same as their turn begins.
 fn Room.show_the_deal(edit self, game: Game) {
   claim identical(self, Room { ..old self, members: @members })
-  claim every each: Text {
-    if game.players[1..].any(player => player.name == each) {
+  claim every each: PlayerId {
+    if game.players[1..].any(player => player.id == each) {
       @outbox_of(each) == (old self).outbox_of(each)?.with_line(overview(game, each))
     } else {
       @outbox_of(each) == (old self).outbox_of(each)
     }
   }
 
-  for player in game.players[1..] { @tell(player.name, overview(game, player.name)) }
+  for player in game.players[1..] { @tell(player.id, overview(game, player.id)) }
 }
 
-fn overview(game: Game, name: Str) -> Text {
-  "{view.of_village(game.ballad.village)}\n{secrets_of(game, name)}"
+fn overview(game: Game, id: PlayerId) -> Text {
+  "{view.of_village(game.ballad.village)}\n{secrets_of(game, id)}"
 }
 
-fn Room.say(edit self, name: Str, line: Line) {
-  number = @current_game().offer(name, line)
-  @tell_everyone("{name} says line {number}: {line.text()}...")
+fn Room.say(edit self, id: PlayerId, line: Line) {
+  number = @current_game().offer(id, line)
+  @tell_everyone("{@name_of(id)} says line {number}: {line.text()}...")
   @announce_turn()
 }
 
-fn Room.answer(edit self, name: Str, number: Int, line: Line) {
-  @current_game().answer(name, number, line)
+fn Room.answer(edit self, id: PlayerId, number: Int, line: Line) {
+  @current_game().answer(id, number, line)
   game = @current_game()
   couplet = game.ballad.couplets.last() else panic("an answer adds a couplet")
-  @tell_everyone("{name} answers line {number}, and it comes true:\n{view.of_couplet(couplet)}")
+  @tell_everyone(
+    "{@name_of(id)} answers line {number}, and it comes true:\n{view.of_couplet(couplet)}"
+  )
   if game.is_over() { return @announce_turn() }
 
   @tell_everyone(view.of_village(game.ballad.village))
-  @tell(name, "{secrets_of(game, name)}\nNow say a line of your own, or pass.")
+  @tell(id, "{secrets_of(game, id)}\nNow say a line of your own, or pass.")
 }
 
-fn Room.pass(edit self, name: Str) {
-  @current_game().pass(name)
-  @tell_everyone("{name} passes.")
+fn Room.pass(edit self, id: PlayerId) {
+  @current_game().pass(id)
+  @tell_everyone("{@name_of(id)} passes.")
   @announce_turn()
 }
 
-fn Room.give_hint(edit self, name: Str) {
+fn Room.give_hint(edit self, id: PlayerId) {
   game = @current_game()
-  hand = game.player(name).hand
-  may_answer = not (game.is_turn_of(name) and game.has_answered)
-  waiting = if may_answer { game.lines_open_to(name) } else { [] }
-  @tell(name, suggestions(hand, game.ballad.village, waiting, not game.is_last_turn(), @rng.next()))
+  hand = game.player(id).hand
+  may_answer = not (game.is_turn_of(id) and game.has_answered)
+  waiting = if may_answer { game.lines_open_to(id) } else { [] }
+  @tell(id, suggestions(hand, game.ballad.village, waiting, not game.is_last_turn(), @rng.next()))
 }
 
 // How many numbers a hint draws depends on the hand. If it drew them from the room's generator,
@@ -297,7 +310,7 @@ fn Room.announce_turn(edit self) {
   }
 
   @tell_everyone(heading(game))
-  @tell(game.current_player().name, briefing(game))
+  @tell(game.current_player().id, briefing(game))
 }
 
 fn heading(game: Game) -> Text {
@@ -312,13 +325,13 @@ fn heading(game: Game) -> Text {
 
 // What a player is told as their turn begins.
 fn briefing(game: Game) -> Text {
-  "{overview(game, game.current_player().name)}\n{waiting_lines(game)}\n{prompt(game)}"
+  "{overview(game, game.current_player().id)}\n{waiting_lines(game)}\n{prompt(game)}"
 }
 
 fn prompt(game: Game) -> Str {
   if game.is_last_turn() {
     "Your turn. Finish the ballad with answer NUMBER LINE, or pass."
-  } else if game.lines_open_to(game.current_player().name).is_empty() {
+  } else if game.lines_open_to(game.current_player().id).is_empty() {
     "Your turn. Type say LINE, or pass. Stuck? Type hint."
   } else {
     "Your turn. You may answer NUMBER LINE first. Then say LINE, or pass."
@@ -365,14 +378,14 @@ pub fn Room.tick(edit self, now: MonotonicTime) {
   game = @game else panic("the clock only runs in a game")
   if game.is_bards_turn() { return @play_for_bard(now) }
 
-  name = game.current_player().name
+  id = game.current_player().id
   edit clock = @clock else panic("a room that's due has a clock")
   if now < clock.ends {
     clock.needs_warning = false
-    @tell(name, "You have {warning_time} left.")
+    @tell(id, "You have {warning_time} left.")
   } else {
-    @tell_everyone("{name} is out of time.")
-    @handle(name, :pass, now)
+    @tell_everyone("{@name_of(id)} is out of time.")
+    @handle(id, :pass, now)
   }
 }
 
@@ -381,7 +394,7 @@ pub fn Room.tick(edit self, now: MonotonicTime) {
 fn Room.play_for_bard(edit self, now: MonotonicTime) {
   game = @game else panic("bards only move in a game")
   move = bard.choose(game, @bard_rng.next())
-  @carry_out(game.current_player().name, move) catch _ { panic("a bard's move was refused") }
+  @carry_out(game.current_player().id, move) catch _ { panic("a bard's move was refused") }
   @wind_clock(now)
 }
 
@@ -407,57 +420,57 @@ spec fn Unsent.with_line(self, line: [u8]) -> Unsent {
   Unsent { text: @text + if is_last { too_far_behind.bytes } else { line + ['\n'] }, is_last }
 }
 
-spec fn Room.outbox_of(self, name: Str) -> Unsent? { outbox_in(@members, name) }
+spec fn Room.outbox_of(self, id: PlayerId) -> Unsent? { outbox_in(@members, id) }
 
-spec fn outbox_in(members: [Member], name: Str) -> Unsent? {
+spec fn outbox_in(members: [Member], id: PlayerId) -> Unsent? {
   opaque
-  members.first_where(member => member.name == name)?.outbox?.unsent()
+  members.first_where(member => member.id == id)?.outbox?.unsent()
 }
 
-fn Room.tell(edit self, name: Str, line: Str) {
+fn Room.tell(edit self, id: PlayerId, line: Str) {
   claim identical(self, Room { ..old self, members: @members })
 
   // Nobody else hears it.
-  claim every each: Text {
+  claim every each: PlayerId {
     @outbox_of(each)
-      == if each == name {
+      == if each == id {
         (old self).outbox_of(each)?.with_line(line)
       } else {
         (old self).outbox_of(each)
       }
   }
 
-  position = @position_of(name)
+  position = @position_of(id)
   if edit @members[position].outbox is some(outbox) { outbox.add_line(line) }
 }
 
 fn Room.tell_everyone(edit self, line: Str) {
   claim identical(self, Room { ..old self, members: @members })
-  claim every name: Text {
-    @outbox_of(name) == (old self).outbox_of(name)?.with_line(line)
-  }
+  claim every id: PlayerId { @outbox_of(id) == (old self).outbox_of(id)?.with_line(line) }
 
   for edit member in @members {
     if edit member.outbox is some(outbox) { outbox.add_line(line) }
   }
 }
 
-fn Room.position_of(self, name: Str) -> Int {
-  @members.find_where(member => member.name == name) else panic("only a member acts in a room")
+fn Room.name_of(self, id: PlayerId) -> Name { @members[@position_of(id)].name }
+
+fn Room.position_of(self, id: PlayerId) -> Int {
+  @members.find_where(member => member.id == id) else panic("only a member acts in a room")
 }
 
-pub fn Room.has_output_for(self, name: Str) -> Bool {
-  @members[@position_of(name)].outbox is some(outbox) and outbox.text != ""
+pub fn Room.has_output_for(self, id: PlayerId) -> Bool {
+  @members[@position_of(id)].outbox is some(outbox) and outbox.text != ""
 }
 
-pub fn Room.take_outbox(edit self, name: Str) -> Outbox {
+pub fn Room.take_outbox(edit self, id: PlayerId) -> Outbox {
   // A player is given their own outbox, and the others' are left alone.
   claim @members.size == old @members.size
   claim every at, was in old @members {
-    if was.name == name { was.outbox == result } else { @members[at] == was }
+    if was.id == id { was.outbox == result } else { @members[at] == was }
   }
 
-  position = @position_of(name)
+  position = @position_of(id)
   edit outbox = @members[position].outbox else panic("only a person has a connection")
   replace(edit outbox, Outbox {})
 }

@@ -1,39 +1,40 @@
 import ./command
 import ./ending { Ending }
+import ./fixtures { ann, bob }
 import ./game { with_secrets }
 import ./prose
 
 test "a player who never reads is cut off, and the others aren't" {
   var room = Room.new("Loft", 1, 3m)
-  room.join("Ann")
-  room.join("Bob")
+  _ = room.join("Ann")
+  _ = room.join("Bob")
   for _ in 0..2000 {
-    room.join("Cy")
-    room.leave("Cy", Clock.monotonic())
-    expect not room.take_outbox("Bob").is_last
+    cy = room.join("Cy")
+    room.leave(cy, Clock.monotonic())
+    expect not room.take_outbox(bob).is_last
   }
 
-  outbox = room.take_outbox("Ann")
+  outbox = room.take_outbox(ann)
   expect outbox.is_last and outbox.text.ends_with("! You fell too far behind.\n")
   expect outbox.text.size < max_outbox_size + 100
 }
 
 // Types a line, and returns all that the player has been sent since they last read.
-fn Room.type_in(edit self, name: Str, typed: Str) -> Text {
+fn Room.type_in(edit self, id: PlayerId, typed: Str) -> Text {
   :play(request) = command.parse(typed) else panic("{typed} isn't a request")
-  @handle(name, request, Clock.monotonic())
-  @take_outbox(name).text
+  @handle(id, request, Clock.monotonic())
+  @take_outbox(id).text
 }
 
-fn Room.first_hint(edit self, name: Str) -> Text {
-  (_, hint_text) = @type_in(name, "hint").cut_text("You could: ")
+fn Room.first_hint(edit self, id: PlayerId) -> Text {
+  (_, hint_text) = @type_in(id, "hint").cut_text("You could: ")
   (hint_text else panic("no hint")).cut('\n').0
 }
 
 fn started_room(seed: Int) -> Room {
   var room = Room.new("Loft", seed, 3m)
-  for who in Who.all { room.join(who.called()) }
-  room.handle("Ann", :start, Clock.monotonic())
+  for who in Who.all { _ = room.join(who.called()) }
+  room.handle(ann, :start, Clock.monotonic())
   room
 }
 
@@ -42,12 +43,14 @@ type Step = follow_hint | pass | hand | lines | ballad | leave
 
 fn Who.called(self) -> Name { prose.capitalized(@name) }
 
+fn Who.id(self) -> PlayerId { PlayerId(Int(self)) }
+
 test "players who type what hint says are never refused, and finish the game" (seed: Int) {
   var room = started_room(seed)
   while room.game is some(game) {
-    name = game.current_player().name
-    move = room.first_hint(name)
-    expect not room.type_in(name, move).starts_with("!")
+    id = game.current_player().id
+    move = room.first_hint(id)
+    expect not room.type_in(id, move).starts_with("!")
   }
 }
 
@@ -65,10 +68,10 @@ test "everyone is told each line and couplet, and can ask how things stand" (see
   var room = started_room(seed), waiting = List<Said>(), sung = List<Said>(), offers = 0
   var village = (room.game else panic("no game began")).ballad.village
   while room.game?.current_player() is some(player) {
-    mover = copy player.name
-    :play(move) = command.parse(room.first_hint(mover)) else panic("a hint isn't a request")
-    room.handle(mover, move, Clock.monotonic())
-    news = Who.all.map(who => room.take_outbox(who.called()).text)
+    (id, mover) = (player.id, copy player.name)
+    :play(move) = command.parse(room.first_hint(id)) else panic("a hint isn't a request")
+    room.handle(id, move, Clock.monotonic())
+    news = Who.all.map(who => room.take_outbox(who.id()).text)
     match move {
       :say(line) => {
         offers += 1
@@ -91,15 +94,15 @@ test "everyone is told each line and couplet, and can ask how things stand" (see
 
     if room.game is none { return }
     for who in Who.all {
-      expect room.type_in(who.called(), "look") == view.of_village(village) + "\n"
+      expect room.type_in(who.id(), "look") == view.of_village(village) + "\n"
 
-      rows = room.type_in(who.called(), "lines").lines()[1..].map(row => Text(row))
+      rows = room.type_in(who.id(), "lines").lines()[1..].map(row => Text(row))
       expect rows.size == waiting.size
       for at, said in waiting {
         expect has_row(rows[at], "{said.number}. ", "{said.line.text()} {said.author}")
       }
 
-      ballad = room.type_in(who.called(), "ballad")
+      ballad = room.type_in(who.id(), "ballad")
       verses = ballad.lines()[1..].filter(row => row != "")
       expect verses.size == sung.size
       for at, said in sung { expect has_row(verses[at], said.line.text(), said.author) }
@@ -114,39 +117,39 @@ test "until the end, nobody hears a hand or an ending but their own" (
   var room = started_room(seed)
   for (who, step) in steps {
     game = room.game else return
-    for name in room.members.map(member => member.name) {
-      own = game.players.first_where(player => player.name == name) else panic("no such player")
-      heard = room.take_outbox(name).text
+    for id in room.members.map(member => member.id) {
+      own = game.players.first_where(player => player.id == id) else panic("no such player")
+      heard = room.take_outbox(id).text
         .replace(view.of_hand(own.hand), "")
         .replace(view.of_ending(own.ending, game.ballad.village), "")
       expect not heard.contains("Your hand") and not heard.contains("[ ]")
       expect not heard.contains("[x]") and not heard.contains("You could")
     }
 
-    name = who.called()
-    if game.player(name).has_left { continue }
+    id = who.id()
+    if game.player(id).has_left { continue }
     match step {
       :follow_hint => {
-        :play(request) = command.parse(room.first_hint(name)) else panic("a hint isn't a request")
-        room.handle(name, request, Clock.monotonic())
+        :play(request) = command.parse(room.first_hint(id)) else panic("a hint isn't a request")
+        room.handle(id, request, Clock.monotonic())
       }
-      :pass => room.handle(name, :pass, Clock.monotonic())
-      :hand => room.handle(name, :hand, Clock.monotonic())
-      :lines => room.handle(name, :lines, Clock.monotonic())
-      :ballad => room.handle(name, :ballad, Clock.monotonic())
-      :leave => room.leave(name, Clock.monotonic())
+      :pass => room.handle(id, :pass, Clock.monotonic())
+      :hand => room.handle(id, :hand, Clock.monotonic())
+      :lines => room.handle(id, :lines, Clock.monotonic())
+      :ballad => room.handle(id, :ballad, Clock.monotonic())
+      :leave => room.leave(id, Clock.monotonic())
     }
   }
 }
 
 // The same room, with other hands and endings for all but the viewer. Whoever is about to play
 // `line` still has its cards.
-fn Room.redealt(self, viewer: Str, line: Line?, edit rng: Rng) -> Room {
+fn Room.redealt(self, viewer: PlayerId, line: Line?, edit rng: Rng) -> Room {
   var twin = @game else panic("only a game has secrets")
   for seat, player in copy twin.players {
-    if player.name == viewer { continue }
+    if player.id == viewer { continue }
     var hand = Hand.dealt(edit rng)
-    if twin.is_turn_of(player.name) and line is some(played) {
+    if twin.is_turn_of(player.id) and line is some(played) {
       hand.phrases = played.phrases() + hand.phrases.filter(each => not played.phrases().has(each))
     }
 
@@ -170,26 +173,26 @@ fn probes(game: Game, edit rng: Rng) -> List<Request> {
 }
 
 // What the viewer is sent when someone makes a request. Once the game ends, nothing is secret.
-fn Room.heard_by(edit self, viewer: Str, name: Str, request: Request) -> Text? {
-  @handle(name, request, Clock.monotonic())
+fn Room.heard_by(edit self, viewer: PlayerId, id: PlayerId, request: Request) -> Text? {
+  @handle(id, request, Clock.monotonic())
   heard = @take_outbox(viewer).text
-  for who in Who.all { _ = @take_outbox(who.called()) }
+  for who in Who.all { _ = @take_outbox(who.id()) }
   if @game is none { none } else { heard }
 }
 
 test "what a player is sent doesn't depend on the others' hands or endings" (seed: Int, who: Who) {
   set_time_limit(120s)
-  viewer = who.called()
+  viewer = who.id()
   var room = started_room(seed), rng = random.new(seed)
   while copy room.game is some(game) {
-    mover = game.current_player().name
+    mover = game.current_player().id
     :play(move) = command.parse(room.first_hint(mover)) else panic("a hint isn't a request")
     line: Line? = if move is :say(said) | :answer(_, said) { said } else { none }
     var twin = room.redealt(viewer, line, edit rng)
 
     // The others go first, in case what they ask for leaves a trace.
-    for other in game.players.filter(player => player.name != viewer) {
-      expect room.heard_by(viewer, other.name, :hint) == twin.heard_by(viewer, other.name, :hint)
+    for other in game.players.filter(player => player.id != viewer) {
+      expect room.heard_by(viewer, other.id, :hint) == twin.heard_by(viewer, other.id, :hint)
     }
 
     for probe in probes(game, edit rng) {
@@ -203,20 +206,20 @@ test "what a player is sent doesn't depend on the others' hands or endings" (see
 
 test "a player's hand leaves no trace in the next player's hint" {
   var room = started_room(0), rng = random.new(0)
-  var twin = room.redealt("Ann", none, edit rng)
-  expect room.first_hint("Bob") != twin.first_hint("Bob")
-  expect room.first_hint("Ann") == twin.first_hint("Ann")
+  var twin = room.redealt(ann, none, edit rng)
+  expect room.first_hint(bob) != twin.first_hint(bob)
+  expect room.first_hint(ann) == twin.first_hint(ann)
 }
 
 test "a room's game has the rounds for its size, and shows each player their secrets once" {
   size = each(2..=6)
   var room = Room.new("Loft", 1, 3m)
-  for number in 0..size { room.join("P{number}") }
-  room.handle("P0", :start, Clock.monotonic())
+  for number in 0..size { _ = room.join("P{number}") }
+  room.handle(PlayerId(0), :start, Clock.monotonic())
   game = copy room.game else panic("no game began")
   expect game.players.size == size and game.rounds == if size <= 3 { 5 } else { 4 }
   for player in game.players {
-    heard = room.take_outbox(player.name).text
+    heard = room.take_outbox(player.id).text
     expect heard.count("Your hand") == 1 and heard.contains(view.of_hand(player.hand))
     expect heard.contains(view.of_ending(player.ending, game.ballad.village))
   }
@@ -224,7 +227,7 @@ test "a room's game has the rounds for its size, and shows each player their sec
 
 test "when the player in turn leaves, the next has the turn and a whole clock" {
   var room = started_room(1)
-  players = (room.game else panic("no game began")).players.map(player => player.name)
+  players = (room.game else panic("no game began")).players.map(player => player.id)
   later = Clock.monotonic() + 2m
   room.leave(players[0], later)
   expect room.take_outbox(players[1]).text.contains("Your turn.")
@@ -235,11 +238,11 @@ test "each game in a room has a new deal" {
   var room = started_room(1)
   first = copy room.game else panic("no game began")
   while room.game is some(game) {
-    room.handle(game.current_player().name, :pass, Clock.monotonic())
+    room.handle(game.current_player().id, :pass, Clock.monotonic())
   }
 
-  room.handle("Ann", :start, Clock.monotonic())
-  expect room.game?.player("Ann") is some(ann) and ann != first.player("Ann")
+  room.handle(ann, :start, Clock.monotonic())
+  expect room.game?.player(ann) is some(second) and second != first.player(ann)
 }
 
 test "a waiting line is marked once the village has moved on" {
@@ -254,9 +257,9 @@ test "a waiting line is marked once the village has moved on" {
         if is_stuck { marked += 1 }
       }
 
-      name = game.current_player().name
-      move = room.first_hint(name)
-      _ = room.type_in(name, move)
+      id = game.current_player().id
+      move = room.first_hint(id)
+      _ = room.type_in(id, move)
     }
   }
 
@@ -265,15 +268,17 @@ test "a waiting line is marked once the village has moved on" {
 
 // ## Bards
 
+const bob_among_bards = PlayerId(2)
+
 // Ann and Bob, with a bard between them and two after.
 fn room_with_bards(seed: Int) -> Room {
   var room = Room.new("Loft", seed, 3m)
-  room.join("Ann")
+  _ = room.join("Ann")
   room.invite()
-  room.join("Bob")
+  _ = room.join("Bob")
   room.invite()
   room.invite()
-  room.handle("Ann", :start, Clock.monotonic())
+  room.handle(ann, :start, Clock.monotonic())
   room
 }
 
@@ -283,62 +288,62 @@ fn Room.run_down_clock(edit self) { @tick(@clock?.ends else panic("no clock is r
 test "bards are dealt what people would be, game after game" {
   seed = each(0..5)
   var room = room_with_bards(seed), people = Room.new("Loft", seed, 3m)
-  for member in room.members { people.join(member.name) }
-  people.handle("Ann", :start, Clock.monotonic())
+  for member in room.members { _ = people.join(member.name) }
+  people.handle(ann, :start, Clock.monotonic())
   for _ in 0..2 {
     expect room.game is not none and room.game?.players == people.game?.players
     expect room.game?.ballad.village == people.game?.ballad.village
     while room.game is not none { room.run_down_clock() }
     while people.game is not none { people.run_down_clock() }
-    room.handle("Ann", :start, Clock.monotonic())
-    people.handle("Ann", :start, Clock.monotonic())
+    room.handle(ann, :start, Clock.monotonic())
+    people.handle(ann, :start, Clock.monotonic())
   }
 }
 
 test "a bard's move is heard just as if a person had typed it" {
   seed = each(0..5)
   var room = room_with_bards(seed), people = Room.new("Loft", seed, 3m)
-  for member in room.members { people.join(member.name) }
-  people.handle("Ann", :start, Clock.monotonic())
-  _ = (room.take_outbox("Ann"), people.take_outbox("Ann"))
+  for member in room.members { _ = people.join(member.name) }
+  people.handle(ann, :start, Clock.monotonic())
+  _ = (room.take_outbox(ann), people.take_outbox(ann))
   while copy room.game is some(game) {
     var rng = copy room.bard_rng
     move = bard.choose(game, rng.next())
-    name = game.current_player().name
+    id = game.current_player().id
     if game.is_bards_turn() {
       room.run_down_clock()
     } else {
-      room.handle(name, move, Clock.monotonic())
+      room.handle(id, move, Clock.monotonic())
     }
 
-    people.handle(name, move, Clock.monotonic())
-    expect room.take_outbox("Ann").text.replace(" (bard)", "") == people.take_outbox("Ann").text
+    people.handle(id, move, Clock.monotonic())
+    expect room.take_outbox(ann).text.replace(" (bard)", "") == people.take_outbox(ann).text
   }
 }
 
 test "nothing but a move changes when a bard is due, or what it chooses" {
   var room = room_with_bards(each(0..5))
   while room.game is some(game) and not game.is_bards_turn() { room.run_down_clock() }
-  _ = room.take_outbox("Ann")
+  _ = room.take_outbox(ann)
   due = room.clock?.ends else panic("no clock is running")
 
   var pestered = copy room
   for request in [Request.hint, :look, :pass, :start, :invite, :dismiss("Lark")] {
-    pestered.handle("Bob", request, due - 1s)
+    pestered.handle(bob_among_bards, request, due - 1s)
   }
 
-  pestered.leave("Bob", due - 1s)
+  pestered.leave(bob_among_bards, due - 1s)
   pestered.tick(due - 1ms)
-  expect pestered.take_outbox("Ann").text == "Bob has left.\n"
+  expect pestered.take_outbox(ann).text == "Bob has left.\n"
   room.tick(due)
   pestered.tick(due)
-  expect pestered.take_outbox("Ann").text.cut('\n').0 == room.take_outbox("Ann").text.cut('\n').0
+  expect pestered.take_outbox(ann).text.cut('\n').0 == room.take_outbox(ann).text.cut('\n').0
 }
 
 test "a bard's hand and ending leave no trace in the next bard's draw" {
   var room = room_with_bards(0), rng = random.new(0)
   while room.game is some(game) {
-    var twin = room.redealt("Ann", none, edit rng)
+    var twin = room.redealt(ann, none, edit rng)
     room.run_down_clock()
     twin.run_down_clock()
     expect room.bard_rng.next() == twin.bard_rng.next() and room.rng.next() == twin.rng.next()
@@ -350,7 +355,7 @@ test "bards can win" {
   for seed in 0..10 {
     var room = room_with_bards(seed)
     while room.game is not none { room.run_down_clock() }
-    heard = room.take_outbox("Ann").text
+    heard = room.take_outbox(ann).text
     verdict = heard.lines().reversed()[1]
     if bard.names.any(name => verdict.contains(name)) { wins += 1 }
   }

@@ -5,8 +5,9 @@ part of room
 
 // Both rooms are in a game, and they differ at most in what the viewer may not know: the others'
 // hands and endings, the cards to come, and what the others have been sent.
-spec fn Room.looks_like(self, other: Room, viewer: Text) -> Bool {
+spec fn Room.looks_like(self, other: Room, viewer: PlayerId) -> Bool {
   identical(self, Room { ..other, members: @members, game: @game })
+    and @roster() == other.roster()
     and @outbox_of(viewer) == other.outbox_of(viewer)
     and @game is some(game)
     and other.game is some(twin)
@@ -17,12 +18,13 @@ spec fn Room.draws_like(self, other: Room) -> Bool {
   @game is some(game) and other.game is some(twin) and game.draws_like(twin)
 }
 
-proof fn same_texts(a: Game, b: Game, viewer: Text) {
+proof fn same_texts(a: Game, b: Game, viewer: PlayerId) {
   require a.looks_like(b, viewer)
-  claim a.is_over() == b.is_over() and a.current_player().name == b.current_player().name
+  claim a.is_over() == b.is_over() and a.current_player().id == b.current_player().id
+  claim a.current_player().name == b.current_player().name
   claim heading(a) == heading(b)
-  claim if a.current_player().name == viewer { briefing(a) == briefing(b) }
-  claim if a.players.any(player => player.name == viewer) {
+  claim if a.current_player().id == viewer { briefing(a) == briefing(b) }
+  claim if a.players.any(player => player.id == viewer) {
     a.player(viewer) == b.player(viewer) and secrets_of(a, viewer) == secrets_of(b, viewer)
   }
 
@@ -36,8 +38,8 @@ fn Room.playing(self) -> Game { @game else panic("the proof is about a game") }
 pub fn a_question_keeps_secrets(
   take a: Room,
   take b: Room,
-  viewer: Text,
-  name: Text,
+  viewer: PlayerId,
+  id: PlayerId,
   request: Request,
   now: MonotonicTime,
 ) -> ProofOnly<Bool> {
@@ -47,17 +49,17 @@ pub fn a_question_keeps_secrets(
 
   before = a.playing()
   proof same_texts(before, b.playing(), viewer)
-  a.handle(name, request, now)
-  b.handle(name, request, now)
+  a.handle(id, request, now)
+  b.handle(id, request, now)
   prove identical(a.game, some(before))
   prove a.outbox_of(viewer) == b.outbox_of(viewer)
   proof_only(a.looks_like(b, viewer) and identical(a.game, some(before)))
 }
 
 // Makes a move as a player's connection would.
-fn Room.make(edit self, name: Text, move: Move, now: MonotonicTime) {
+fn Room.make(edit self, id: PlayerId, move: Move, now: MonotonicTime) {
   // The room's game changes just as the game's own rules say, and is put away when it's over.
-  claim if old @game is some(game) and game.outcome_of(name, move) returns outcome {
+  claim if old @game is some(game) and game.outcome_of(id, move) returns outcome {
     match outcome {
       :refused(_) => identical(@game, old @game)
       :made(next) => if next.is_over() { @game is none } else { identical(@game, some(next)) }
@@ -69,10 +71,10 @@ fn Room.make(edit self, name: Text, move: Move, now: MonotonicTime) {
   claim if old @game is not none { @has_wound(old @clock, now) }
 
   match move {
-    :offer(line) => @handle(name, :say(line), now)
-    :answer(number, line) => @handle(name, :answer(number, line), now)
-    :pass => @handle(name, :pass, now)
-    :leave => @leave(name, now)
+    :offer(line) => @handle(id, :say(line), now)
+    :answer(number, line) => @handle(id, :answer(number, line), now)
+    :pass => @handle(id, :pass, now)
+    :leave => @leave(id, now)
   }
 }
 
@@ -81,8 +83,8 @@ fn Room.make(edit self, name: Text, move: Move, now: MonotonicTime) {
 pub fn a_refusal_keeps_secrets(
   take a: Room,
   take b: Room,
-  viewer: Text,
-  name: Text,
+  viewer: PlayerId,
+  id: PlayerId,
   move: Move,
   now: MonotonicTime,
 ) -> ProofOnly<Bool> {
@@ -90,18 +92,18 @@ pub fn a_refusal_keeps_secrets(
   claim result
 
   (before, twin) = (a.playing(), b.playing())
-  :refused(refusal) = before.outcome_of(name, move) else return proof_only(true)
-  outcome = twin.outcome_of(name, move)
+  :refused(refusal) = before.outcome_of(id, move) else return proof_only(true)
+  outcome = twin.outcome_of(id, move)
   proof game.a_refusal_keeps_secrets(before, twin, viewer, move)
   spec unheard = a.outbox_of(viewer)
-  a.make(name, move, now)
-  if name != viewer {
+  a.make(id, move, now)
+  if id != viewer {
     prove a.outbox_of(viewer) == unheard
     return proof_only(a.outbox_of(viewer) == unheard and identical(a.game, some(before)))
   }
 
   prove outcome is :refused(same) and identical(same, refusal)
-  b.make(name, move, now)
+  b.make(id, move, now)
   prove a.outbox_of(viewer) == b.outbox_of(viewer)
   proof_only(a.looks_like(b, viewer) and identical(a.game, some(before)))
 }
@@ -113,32 +115,32 @@ pub fn a_refusal_keeps_secrets(
 // each kind of move, since one for all of them is too long a search.
 
 // Returns both games as the move leaves them, if it's accepted in both and doesn't end them.
-fn goes_on(a: Room, b: Room, viewer: Text, name: Text, move: Move) -> (Game, Game)? {
+fn goes_on(a: Room, b: Room, viewer: PlayerId, id: PlayerId, move: Move) -> (Game, Game)? {
   proved require a.looks_like(b, viewer) and a.draws_like(b)
   claim if result is some((next, other)) {
     next.looks_like(other, viewer) and not next.is_over() and not other.is_over()
   }
 
   (before, twin) = (a.playing(), b.playing())
-  :made(next) = before.outcome_of(name, move) else return none
-  :made(other) = twin.outcome_of(name, move) else return none
-  proof game.a_move_keeps_secrets(before, twin, viewer, name, move)
+  :made(next) = before.outcome_of(id, move) else return none
+  :made(other) = twin.outcome_of(id, move) else return none
+  proof game.a_move_keeps_secrets(before, twin, viewer, id, move)
   if next.is_over() { none } else { (next, other) }
 }
 
 pub fn a_pass_keeps_secrets(
   take a: Room,
   take b: Room,
-  viewer: Text,
-  name: Text,
+  viewer: PlayerId,
+  id: PlayerId,
   now: MonotonicTime,
 ) -> ProofOnly<Bool> {
   proved require a.looks_like(b, viewer) and a.draws_like(b)
   claim result
 
-  (next, other) = goes_on(a, b, viewer, name, :pass) else return proof_only(true)
-  a.make(name, :pass, now)
-  b.make(name, :pass, now)
+  (next, other) = goes_on(a, b, viewer, id, :pass) else return proof_only(true)
+  a.make(id, :pass, now)
+  b.make(id, :pass, now)
   proof same_texts(next, other, viewer)
   prove a.outbox_of(viewer) == b.outbox_of(viewer)
   proof_only(a.looks_like(b, viewer))
@@ -147,17 +149,17 @@ pub fn a_pass_keeps_secrets(
 pub fn an_offer_keeps_secrets(
   take a: Room,
   take b: Room,
-  viewer: Text,
-  name: Text,
+  viewer: PlayerId,
+  id: PlayerId,
   line: Line,
   now: MonotonicTime,
 ) -> ProofOnly<Bool> {
   proved require a.looks_like(b, viewer) and a.draws_like(b)
   claim result
 
-  (next, other) = goes_on(a, b, viewer, name, :offer(line)) else return proof_only(true)
-  a.make(name, :offer(line), now)
-  b.make(name, :offer(line), now)
+  (next, other) = goes_on(a, b, viewer, id, :offer(line)) else return proof_only(true)
+  a.make(id, :offer(line), now)
+  b.make(id, :offer(line), now)
   proof same_texts(next, other, viewer)
   proof_only(a.looks_like(b, viewer))
 }
@@ -165,8 +167,8 @@ pub fn an_offer_keeps_secrets(
 pub fn an_answer_keeps_secrets(
   take a: Room,
   take b: Room,
-  viewer: Text,
-  name: Text,
+  viewer: PlayerId,
+  id: PlayerId,
   number: Int,
   line: Line,
   now: MonotonicTime,
@@ -174,9 +176,9 @@ pub fn an_answer_keeps_secrets(
   proved require a.looks_like(b, viewer) and a.draws_like(b)
   claim result
 
-  (next, other) = goes_on(a, b, viewer, name, :answer(number, line)) else return proof_only(true)
-  a.make(name, :answer(number, line), now)
-  b.make(name, :answer(number, line), now)
+  (next, other) = goes_on(a, b, viewer, id, :answer(number, line)) else return proof_only(true)
+  a.make(id, :answer(number, line), now)
+  b.make(id, :answer(number, line), now)
   proof same_texts(next, other, viewer)
   proof_only(a.looks_like(b, viewer))
 }
@@ -184,16 +186,16 @@ pub fn an_answer_keeps_secrets(
 pub fn leaving_keeps_secrets(
   take a: Room,
   take b: Room,
-  viewer: Text,
-  name: Text,
+  viewer: PlayerId,
+  id: PlayerId,
   now: MonotonicTime,
 ) -> ProofOnly<Bool> {
   proved require a.looks_like(b, viewer) and a.draws_like(b)
   claim result
 
-  (next, other) = goes_on(a, b, viewer, name, :leave) else return proof_only(true)
-  a.make(name, :leave, now)
-  b.make(name, :leave, now)
+  (next, other) = goes_on(a, b, viewer, id, :leave) else return proof_only(true)
+  a.make(id, :leave, now)
+  b.make(id, :leave, now)
   prove identical(a.game, some(next)) and identical(b.game, some(other))
   proof same_texts(next, other, viewer)
   prove a.outbox_of(viewer) == b.outbox_of(viewer)
@@ -207,7 +209,7 @@ pub fn the_deal_keeps_secrets(
   take a: Room,
   dealt: Game,
   twin: Game,
-  viewer: Text,
+  viewer: PlayerId,
 ) -> ProofOnly<Bool> {
   proved require dealt.looks_like(twin, viewer)
   claim result
@@ -217,9 +219,9 @@ pub fn the_deal_keeps_secrets(
   proof same_texts(dealt, twin, viewer)
   (order, same_order) = (order_of_play(dealt), order_of_play(twin))
   prove order == same_order
-  prove dealt.players[1..].any(player => player.name == viewer)
-    == twin.players[1..].any(player => player.name == viewer)
-  if dealt.players.any(player => player.name == viewer) {
+  prove dealt.players[1..].any(player => player.id == viewer)
+    == twin.players[1..].any(player => player.id == viewer)
+  if dealt.players.any(player => player.id == viewer) {
     (mine, same) = (overview(dealt, viewer), overview(twin, viewer))
     prove mine == same
   }
@@ -233,8 +235,8 @@ pub fn the_deal_keeps_secrets(
 // A request that starts a game sends nothing but that deal.
 pub fn a_start_only_deals(
   take a: Room,
-  viewer: Text,
-  name: Text,
+  viewer: PlayerId,
+  id: PlayerId,
   request: Request,
   now: MonotonicTime,
 ) -> ProofOnly<Bool> {
@@ -242,7 +244,7 @@ pub fn a_start_only_deals(
   claim result
 
   var b = copy a
-  a.handle(name, request, now)
+  a.handle(id, request, now)
   dealt = a.game else return proof_only(true)
   b.rng = a.rng  // Dealing took a number from it.
   b.begin(dealt)
@@ -254,7 +256,7 @@ pub fn a_start_only_deals(
 pub fn the_clock_keeps_secrets(
   take a: Room,
   take b: Room,
-  viewer: Text,
+  viewer: PlayerId,
   now: MonotonicTime,
 ) -> ProofOnly<Bool> {
   proved require a.looks_like(b, viewer) and a.draws_like(b)
@@ -268,8 +270,8 @@ pub fn the_clock_keeps_secrets(
     return proof_only(a.looks_like(b, viewer))
   }
 
-  name = a.playing().current_player().name
-  (next, other) = goes_on(a, b, viewer, name, :pass) else return proof_only(true)
+  id = a.playing().current_player().id
+  (next, other) = goes_on(a, b, viewer, id, :pass) else return proof_only(true)
   proof same_texts(next, other, viewer)
   a.tick(now)
   b.tick(now)
@@ -289,6 +291,6 @@ pub fn a_bard_moves_as_a_person_does(take a: Room, now: MonotonicTime) -> ProofO
   before = a.playing()
   a.tick(now)
   move = bard.choose(before, b.bard_rng.next())
-  b.handle(before.current_player().name, move, now)
+  b.handle(before.current_player().id, move, now)
   proof_only(identical(a, b))
 }

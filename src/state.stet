@@ -4,6 +4,7 @@ import shared_state { SharedState, Table, Visitor }
 import tasks
 import server/listener
 import ./command { Name, Request }
+import ./identity { PlayerId }
 import ./room { Outbox, Room }
 
 const room_changed = tasks.Notify.new()
@@ -20,19 +21,20 @@ pub fn new(fixed_seed: Int?, turn_time: Duration) -> SharedState<State> {
 }
 
 // A player's place in a room. However their connection ends, this is dropped and they leave.
-pub unique type Seat { room: Name, player: Name } cleanup leave(room, player)
+pub unique type Seat { room: Name, player: PlayerId } cleanup leave(room, player)
 
-pub fn join(room: Name, player: Name) -> Seat {
-  shared_state.change(Shared, (state, tx) => {
+pub fn join(room: Name, name: Name) -> Seat {
+  player = shared_state.change(Shared, (state, tx) => {
     seed: i128 = if state.fixed_seed is some(fixed) { fixed } else { Random.bytes(8).load_le64(0) }
-    state.rooms.get_or_insert(room, Room.new(room, seed, state.turn_time)).join(player)
+    id = state.rooms.get_or_insert(room, Room.new(room, seed, state.turn_time)).join(name)
     tx.wake_all(news_of(room))
+    id
   })
 
   Seat { room, player }
 }
 
-fn leave(name: Name, player: Name) {
+fn leave(name: Name, player: PlayerId) {
   // A shutdown closes connections one by one. Their players haven't left, so it mustn't finish a
   // game in favor of whoever is closed last.
   if listener.is_draining() { return }

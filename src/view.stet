@@ -97,7 +97,7 @@ pub table of_action(action: Action) -> Str {
 // ## Verse
 
 fn of_signed(signed: SignedLine, punctuation: Str) -> Text {
-  "{(signed.line.text() + punctuation).pad_end(48)}{signed.author}"
+  "{(signed.line.text() + punctuation).pad_end(48)}{signed.signature}"
 }
 
 pub fn of_waiting_lines(waiting: [WaitingLine], village: Village) -> Text {
@@ -174,7 +174,7 @@ pub fn of_finish(game: Game) -> Text {
 
 fn revealed(player: Player, game: Game) -> List<Text> {
   (ending, village) = (player.ending, game.ballad.village)
-  name = of_name(player.name, game.bards.has(player.name))
+  name = of_name(player.name, game.bards.has(player.id))
   [
     if player.has_left { "{name} (who left)" } else { name },
     "  {tick(ending.has_arrived(village))} {arrival(ending)}",

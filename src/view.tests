@@ -1,4 +1,4 @@
-import ./fixtures { sample_village }
+import ./fixtures { ann, bob, cy, sample_village }
 import ./game { finished_game }
 import ./village { Event }
 
@@ -59,7 +59,7 @@ test of_action {
 
 test "the verdict names every winner, and nobody who left" {
   expect of_finish(finished_game([])).ends_with("\n\nAnn and Cy win!")
-  expect of_finish(finished_game(["Ann"])).ends_with("\n\nCy wins!")
-  expect of_finish(finished_game(["Bob", "Cy"])).ends_with("\n\nAnn wins!")
-  expect of_finish(finished_game(["Ann", "Cy"])).ends_with("\n\nNobody's ending came true.")
+  expect of_finish(finished_game([ann])).ends_with("\n\nCy wins!")
+  expect of_finish(finished_game([bob, cy])).ends_with("\n\nAnn wins!")
+  expect of_finish(finished_game([ann, cy])).ends_with("\n\nNobody's ending came true.")
 }
