@@ -24,6 +24,7 @@ pub type Command =
 
 // A command that needs a room.
 pub type Request =
+  | rename(Name)
   | invite
   | dismiss(Name)
   | start
@@ -47,6 +48,8 @@ pub fn parse(typed: [u8]) -> Command {
     ["join", player] => :join(parse_name(player), default_room)
     ["join", player, room] => :join(parse_name(player), parse_name(room))
     ["join", ..] => fail Misuse { advice: "Type: join NAME, or join NAME ROOM" }
+    ["rename", name] => :play(:rename(parse_name(name)))
+    ["rename", ..] => fail Misuse { advice: "Type: rename NAME" }
     ["invite"] => :play(:invite)
     ["dismiss", bard] => :play(:dismiss(parse_name(bard)))
     ["dismiss", ..] => fail Misuse { advice: "Type: dismiss NAME" }
@@ -95,6 +98,7 @@ pub const help_text = """
       answer 1 and then the goat picked up the coat
   Commands
     join NAME [ROOM]    sit down in a room
+    rename NAME         change your name, at any time
     invite              seat a bard, a player that the server runs
     dismiss NAME        send a bard away
     start               begin a game, for the 2 to 6 players in the room
@@ -115,6 +119,8 @@ expect parse("JOIN aNN") == :join("Ann", "Tavern")
 expect parse("  join ann  loft ") == :join("Ann", "Loft")
 expect parse("answer 2. the miller's goat fell in the moat") is :play(:answer(2, _))
 expect parse("answer the miller's goat fell in the moat") fails Misuse { .. }
+expect parse("RENAME aNNa") == :play(:rename("Anna"))
+expect parse("rename abcdefghijklmnopq") fails Misuse { .. }
 expect parse("Dismiss LARK") == :play(:dismiss("Lark"))
 expect parse("dismiss") fails Misuse { .. }
 expect parse("join") fails Misuse { .. }

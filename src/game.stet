@@ -35,7 +35,17 @@ pub type Game {
 
   // An id stands for one player, so nobody plays from, or is shown, another's hand.
   claim @players.size >= min_players and @players.all_distinct(player => player.id)
-  claim @players.all_distinct(player => player.name)
+
+  // Two players only have the same name if one of them has left.
+  claim every seat, player in @players {
+    every other in @players[..seat] {
+      player.has_left or other.has_left or player.name != other.name
+    }
+  }
+
+  claim every method except [rename] {
+    every seat, was in old @players { @players[seat].name == was.name }
+  }
 
   // Everyone keeps their seat and their ending, and only the player in turn gets new cards.
   claim every method {
@@ -43,7 +53,6 @@ pub type Game {
       and @players.size == old @players.size
       and every seat, was in old @players {
         @players[seat].id == was.id
-          and @players[seat].name == was.name
           and @players[seat].ending == was.ending
           and (seat == (old self).seat() or @players[seat].hand == was.hand)
       }
@@ -319,6 +328,15 @@ pub fn Game.leave(edit self, id: PlayerId) {
   }
 
   if was_their_turn { @end_turn() }
+}
+
+// The lines that the player has already played keep their signature.
+pub fn Game.rename(edit self, id: PlayerId, name: Str) {
+  require @players.all(player => player.has_left or player.name != name)
+
+  for edit player in @players {
+    if player.id == id { player.name = name }
+  }
 }
 
 pub fn Game.winners(self) -> List<Player> {

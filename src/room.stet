@@ -82,10 +82,7 @@ pub fn Room.join(edit self, name: Name) -> PlayerId {
   claim @has_the_people_of(old self)
 
   if @game is not none { fail Refused { reason: game_under_way } }
-  if @has_member(name) {
-    fail Refused { reason: "Somebody in that room is already called {name}." }
-  }
-
+  @check_name_is_free(name)
   if @members.size >= max_players {
     newest_bard = @members.last_where(member => member.is_bard())
       else fail Refused { reason: "That room is full. Try another: join NAME ROOM" }
@@ -93,6 +90,14 @@ pub fn Room.join(edit self, name: Name) -> PlayerId {
   }
 
   @seat(name, Outbox {})
+}
+
+fn Room.rename(edit self, id: PlayerId, name: Name) {
+  @check_name_is_free(name)
+  @tell_everyone("{@name_of(id)} is now called {name}.")
+  position = @position_of(id)
+  @members[position].name = name
+  if edit @game is some(game) { game.rename(id, name) }
 }
 
 fn Room.invite(edit self) {
@@ -125,6 +130,12 @@ spec fn Room.has_the_people_of(self, before: Room) -> Bool {
 }
 
 fn Room.has_member(self, name: Str) -> Bool { @members.any(member => member.name == name) }
+
+fn Room.check_name_is_free(self, name: Str) {
+  if @has_member(name) {
+    fail Refused { reason: "Somebody in that room is already called {name}." }
+  }
+}
 
 // Who is here, and what they're called.
 spec fn Room.roster(self) -> [(PlayerId, Name)] { @members.map(member => (member.id, member.name)) }
@@ -178,6 +189,7 @@ pub fn Room.handle(edit self, id: PlayerId, request: Request, now: MonotonicTime
 
 fn Room.carry_out(edit self, id: PlayerId, request: Request) {
   match request {
+    :rename(name) => @rename(id, name)
     :invite => @invite()
     :dismiss(name) => @dismiss(name)
     :start => @start()
