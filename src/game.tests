@@ -165,6 +165,19 @@ test "a game of any size goes on for as long as two players stay" {
   expect game.pass_to_the_end().count(name => name == "P0") >= 2
 }
 
+test "a new name doesn't let a player answer their own line" {
+  var game = sample_game(2)
+  _ = game.offer(ann, read_line(goat_in_moat))
+  game.rename(ann, "Anna")
+  game.rename(bob, "Ann")
+  expect game.lines_open_to(ann) == [] and game.lines_open_to(bob) == game.waiting
+
+  game.pass(bob)
+  game.pass(cy)
+  game.players[0].hand = sample_game(2).players[0].hand
+  expect game.answer(ann, 1, read_line(goat_takes_coat)) fails :mismatch(:own_line)
+}
+
 // The same game, but for one player's hand and ending.
 pub fn with_secrets(take game: Game, seat: Int, hand: Hand, ending: Ending) -> Game {
   game.players[seat] = Player { ..game.players[seat], hand, ending }

@@ -771,3 +771,29 @@ test "a rename doesn't restart the clock, and its player leaves under the new na
     expect heard.starts_with("Rob has left.\n") and heard.contains("\n  Rob (who left)\n")
   })
 }
+
+test "of those who ask for one name at once, only one gets it" with scenarios {
+  with_server(() => {
+    for name in ["ann", "bob"] { _ = send(name, "join {name}\n") }
+    asks = [("ann", "rename cy\n"), ("bob", "rename cy\n"), ("cy", "join cy\n")]
+    replies = simulate(only: [], () => tasks.map(asks, ((name, text)) => send(name, text)))
+    expect replies.count(reply => reply.contains("! Somebody in that room is already called Cy."))
+      == 2
+    expect send("dee", "join dee\n").count("Cy") == 1
+  })
+}
+
+test "a line stays its author's when two players swap names" with scenarios {
+  with_server(() => {
+    start_game()
+    _ = send("bob", "say the queen then tumbled in the glade\nrename Rob\n")
+    _ = send("ann", "rename Bob\n")
+    _ = send("bob", "rename Ann\n")
+    _ = receive("ann")
+    expect send("ann", "answer 1 the queen then stole the muddy spade\n").starts_with("""
+      Bob answers line 1, and it comes true:
+        The queen then tumbled in the glade,            Bob
+        The queen then stole the muddy spade.           Bob
+      """)
+  })
+}

@@ -1,7 +1,7 @@
 import ./command
 import ./ending { Ending }
 import ./fixtures { ann, bob }
-import ./game { with_secrets }
+import ./game { Player, with_secrets }
 import ./prose
 
 test "a player who never reads is cut off, and the others aren't" {
@@ -164,6 +164,7 @@ fn Room.redealt(self, viewer: PlayerId, line: Line?, edit rng: Rng) -> Room {
 // A line from each player's hand, both said and given as an answer, and all that can be asked.
 fn probes(game: Game, edit rng: Rng) -> List<Request> {
   var requests: List<Request> = [:start, :pass, :hint, :look, :hand, :lines, :ballad, :invite]
+  requests.append([:rename("Bob"), :rename("Dee")])
   for player in game.players {
     line = hint.line_to_offer(player.hand, game.ballad.village, edit rng) else continue
     requests.append([:say(line), :answer(game.waiting.last()?.number else 1, line)])
@@ -361,4 +362,79 @@ test "bards can win" {
   }
 
   expect wins > 0
+}
+
+// ## Renaming
+
+test "the name of a player who has left can be taken, but not their seat or their secrets" {
+  (leaver, taker) = (each(Who.all), each(Who.all))
+  if leaver == taker { return }
+  var room = started_room(1)
+  name = leaver.called()
+  room.leave(leaver.id(), Clock.monotonic())
+  _ = room.take_outbox(taker.id())
+  hand = room.type_in(taker.id(), "hand")
+  expect room.type_in(taker.id(), "rename {name}") == "{taker.called()} is now called {name}.\n"
+  expect room.type_in(taker.id(), "hand") == hand
+
+  while room.game is not none { room.run_down_clock() }
+  heard = room.take_outbox(taker.id()).text
+  expect heard.count("\n{name} passes.") >= 5
+  expect heard.count("\n  {name}\n") == 1 and heard.count("\n  {name} (who left)\n") == 1
+}
+
+test "a player who has been warned isn't warned again under a new name" {
+  var room = started_room(1)
+  id = room.game?.current_player().id else panic("no game began")
+  ends = room.clock?.ends else panic("no clock is running")
+  room.tick(ends - 30s)
+  expect room.take_outbox(id).text.ends_with("You have 30s left.\n")
+  room.handle(id, :rename("Dee"), ends - 20s)
+  expect not room.is_due(ends - 1ms) and room.is_due(ends)
+}
+
+// How things stand, with no names: the cards, the endings, the lines and their authors.
+fn Room.state_of_play(self) -> (List<Player>, List<(PlayerId, Line)>, Village)? {
+  game = try @game
+  sung = game.ballad.couplets.flat_map(couplet => [couplet.first, couplet.second])
+  (
+    game.players.map(player => Player { ..player, name: "" }),
+    (sung + game.waiting.map(each => each.signed)).map(signed => (signed.author, signed.line)),
+    game.ballad.village,
+  )
+}
+
+// People follow their hints, so that bards have lines of both kinds to choose from.
+fn Room.play_a_move(edit self, now: MonotonicTime) {
+  game = @game else panic("only a game has moves")
+  if game.is_bards_turn() { return @tick(now) }
+  id = game.current_player().id
+  _ = @take_outbox(id)
+  @handle(id, :hint, now)
+  hinted = @take_outbox(id).text.trim_prefix("You could: ").cut('\n').0
+  :play(move) = command.parse(hinted) else panic("a hint isn't a request")
+  @handle(id, move, now)
+}
+
+test "however people rename, the deals, the clock and the bards' moves are as they would have been" {
+  set_time_limit(120s)
+  seed = each(0..3)
+  names: List<Name> = ["Ann", "Bob", "Dee", "Lark"]
+  var room = room_with_bards(seed), plain = copy room, rng = random.new(seed)
+  for _ in 0..2 {
+    while room.clock?.ends is some(due) {
+      for id in [ann, bob_among_bards] {
+        room.handle(id, :rename(names[rng.below(names.size)]), due - 1s)
+      }
+
+      expect room.clock == plain.clock and room.state_of_play() == plain.state_of_play()
+      expect room.members.all(member => room.game?.player(member.id).name == member.name)
+      room.play_a_move(due)
+      plain.play_a_move(due)
+    }
+
+    expect plain.game is none
+    room.handle(ann, :start, Clock.monotonic())
+    plain.handle(ann, :start, Clock.monotonic())
+  }
 }
