@@ -182,6 +182,9 @@ fn Game.check_may_play(self, id: PlayerId, line: Line) {
 }
 
 fn Game.signed_by(self, id: PlayerId, line: Line) -> SignedLine {
+  claim result.author == id and result.line == line
+  claim @players.any(player => player.id == id and player.name == result.signature)
+
   SignedLine { author: id, signature: @player(id).name, line }
 }
 
@@ -331,12 +334,22 @@ pub fn Game.leave(edit self, id: PlayerId) {
 }
 
 // The lines that the player has already played keep their signature.
-pub fn Game.rename(edit self, id: PlayerId, name: Str) {
+pub fn Game.rename(edit self, id: PlayerId, name: Text) {
   require @players.all(player => player.has_left or player.name != name)
+  claim @is_renamed_from(old self, id, name)
 
   for edit player in @players {
     if player.id == id { player.name = name }
   }
+}
+
+// This player's name is all that has changed.
+pub spec fn Game.is_renamed_from(self, before: Game, id: PlayerId, name: Text) -> Bool {
+  identical(self, Game { ..before, players: @players })
+    and @players.size == before.players.size
+    and every seat, was in before.players {
+      @players[seat] == if was.id == id { Player { ..was, name } } else { was }
+    }
 }
 
 pub fn Game.winners(self) -> List<Player> {

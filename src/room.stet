@@ -58,11 +58,16 @@ pub type Room {
   // No two players who are in a room together have the same name.
   claim @members.all_distinct(member => member.name)
   claim @members.size <= max_players
+  claim every pub method {
+    if (old self).is_wound() { @is_wound() }
+  }
 
 // Why a command was refused, in words for the player.
 pub data Refused { reason: Text }
 
 pub fn Room.new(name: Name, seed: i128, turn_time: Duration) -> Room {
+  claim result.is_wound()
+
   Room { name, rng: random.new(seed), bard_rng: random.stream(seed, 1), turn_time }
 }
 
@@ -93,11 +98,37 @@ pub fn Room.join(edit self, name: Name) -> PlayerId {
 }
 
 fn Room.rename(edit self, id: PlayerId, name: Name) {
+  claim succeeds == (old self).roster().all(each => each.name != name)
+  claim if fails { identical(self, old self) }
+
+  // Everyone keeps their place in the room, and only this player's name changes.
+  claim if succeeds { @roster() == with_name((old self).roster(), id, name) }
+  claim @has_the_people_of(old self)
+
+  // It isn't a move, so the clock, the cards to come and the rest of the game are left alone.
+  claim identical(self, Room { ..old self, members: @members, game: @game })
+  claim if succeeds {
+    if old @game is some(was) {
+      @game is some(game) and game.is_renamed_from(was, id, name)
+    } else {
+      @game is none
+    }
+  }
+
   @check_name_is_free(name)
   @tell_everyone("{@name_of(id)} is now called {name}.")
+  @rename_member(id, name)
+  if edit @game is some(game) { game.rename(id, name) }
+}
+
+fn Room.rename_member(edit self, id: PlayerId, name: Name) {
+  proved require not @has_member(name)
+  claim identical(self, Room { ..old self, members: @members })
+  claim @roster() == with_name((old self).roster(), id, name)
+  claim every each: PlayerId { @outbox_of(each) == (old self).outbox_of(each) }
+
   position = @position_of(id)
   @members[position].name = name
-  if edit @game is some(game) { game.rename(id, name) }
 }
 
 fn Room.invite(edit self) {
@@ -129,7 +160,11 @@ spec fn Room.has_the_people_of(self, before: Room) -> Bool {
   every id: PlayerId { before.outbox_of(id) is none or @outbox_of(id) is not none }
 }
 
-fn Room.has_member(self, name: Str) -> Bool { @members.any(member => member.name == name) }
+fn Room.has_member(self, name: Str) -> Bool {
+  claim result == @roster().any(each => each.name == name)
+
+  @members.any(member => member.name == name)
+}
 
 fn Room.check_name_is_free(self, name: Str) {
   if @has_member(name) {
@@ -138,7 +173,21 @@ fn Room.check_name_is_free(self, name: Str) {
 }
 
 // Who is here, and what they're called.
-spec fn Room.roster(self) -> [(PlayerId, Name)] { @members.map(member => (member.id, member.name)) }
+spec fn Room.roster(self) -> [Entrant] { roster_of(@members) }
+
+spec fn roster_of(members: [Member]) -> [Entrant] {
+  opaque
+  members.map(member => Entrant { id: member.id, name: member.name })
+}
+
+spec fn name_in(roster: [Entrant], id: PlayerId) -> Text? {
+  opaque
+  roster.first_where(each => each.id == id)?.name
+}
+
+spec fn with_name(roster: [Entrant], id: PlayerId, name: Text) -> [Entrant] {
+  roster.map(each => if each.id == id { Entrant { id, name } } else { each })
+}
 
 fn Room.seat(edit self, name: Name, outbox: Outbox?) -> PlayerId {
   proved require @members.size < max_players and not @has_member(name)
@@ -164,6 +213,7 @@ pub fn Room.leave(edit self, id: PlayerId, now: MonotonicTime) {
 
 fn Room.remove_member(edit self, id: PlayerId) {
   claim identical(self, Room { ..old self, members: @members })
+  claim @roster() == (old self).roster().filter(each => each.id != id)
   claim every each: PlayerId {
     @outbox_of(each) == if each == id { none } else { (old self).outbox_of(each) }
   }
@@ -175,6 +225,9 @@ fn Room.remove_member(edit self, id: PlayerId) {
 
 // Carries out a player's request, or tells them why not.
 pub fn Room.handle(edit self, id: PlayerId, request: Request, now: MonotonicTime) {
+  // A rename leaves a running clock as it was.
+  claim if request is :rename(_) and (old self).is_wound() { @clock == old @clock }
+
   @carry_out(id, request) catch e {
     reason = match e {
       Refused(refused) => refused.reason
@@ -242,6 +295,7 @@ fn order_of_play(game: Game) -> Text {
 // The opener is left out, and is shown the same as their turn begins.
 fn Room.show_the_deal(edit self, game: Game) {
   claim identical(self, Room { ..old self, members: @members })
+  claim @roster() == (old self).roster()
   claim every each: PlayerId {
     if game.players[1..].any(player => player.id == each) {
       @outbox_of(each) == (old self).outbox_of(each)?.with_line(overview(game, each))
@@ -378,6 +432,11 @@ spec fn Room.has_wound(self, was: TurnClock?, now: MonotonicTime) -> Bool {
   @clock == TurnClock { stage, ends: now + @turn_time, needs_warning: @turn_time > warning_time }
 }
 
+// The clock is timing the move that the game is waiting for.
+spec fn Room.is_wound(self) -> Bool {
+  @clock?.stage == @game.map(game => Stage { turn: game.turn, has_answered: game.has_answered })
+}
+
 // Whether `tick` has anything to do.
 pub fn Room.is_due(self, now: MonotonicTime) -> Bool {
   clock = @clock else return false
@@ -441,6 +500,7 @@ spec fn outbox_in(members: [Member], id: PlayerId) -> Unsent? {
 
 fn Room.tell(edit self, id: PlayerId, line: Str) {
   claim identical(self, Room { ..old self, members: @members })
+  claim @roster() == (old self).roster()
 
   // Nobody else hears it.
   claim every each: PlayerId {
@@ -458,6 +518,7 @@ fn Room.tell(edit self, id: PlayerId, line: Str) {
 
 fn Room.tell_everyone(edit self, line: Str) {
   claim identical(self, Room { ..old self, members: @members })
+  claim @roster() == (old self).roster()
   claim every id: PlayerId { @outbox_of(id) == (old self).outbox_of(id)?.with_line(line) }
 
   for edit member in @members {
@@ -465,7 +526,11 @@ fn Room.tell_everyone(edit self, line: Str) {
   }
 }
 
-fn Room.name_of(self, id: PlayerId) -> Name { @members[@position_of(id)].name }
+fn Room.name_of(self, id: PlayerId) -> Text {
+  claim name_in(@roster(), id) == result
+
+  @members[@position_of(id)].name
+}
 
 fn Room.position_of(self, id: PlayerId) -> Int {
   @members.find_where(member => member.id == id) else panic("only a member acts in a room")

@@ -33,8 +33,9 @@ proof fn same_texts(a: Game, b: Game, viewer: PlayerId) {
 
 fn Room.playing(self) -> Game { @game else panic("the proof is about a game") }
 
-// Every request but a move is a question, including any that's added later. Whoever asks it, the
-// game is left alone, and nothing that the viewer is sent depends on anyone else's secrets.
+// Every request but a move or a rename is a question, including any that's added later. Whoever
+// asks it, the game is left alone, and nothing that the viewer is sent depends on anyone else's
+// secrets.
 pub fn a_question_keeps_secrets(
   take a: Room,
   take b: Room,
@@ -44,7 +45,7 @@ pub fn a_question_keeps_secrets(
   now: MonotonicTime,
 ) -> ProofOnly<Bool> {
   proved require a.looks_like(b, viewer)
-  proved require request is not :say(_) | :answer(..) | :pass
+  proved require request is not :say(_) | :answer(..) | :pass | :rename(_)
   claim result
 
   before = a.playing()
@@ -54,6 +55,23 @@ pub fn a_question_keeps_secrets(
   prove identical(a.game, some(before))
   prove a.outbox_of(viewer) == b.outbox_of(viewer)
   proof_only(a.looks_like(b, viewer) and identical(a.game, some(before)))
+}
+
+// Whoever renames, and whether or not it's refused, the viewer learns nobody else's secrets.
+pub fn a_rename_keeps_secrets(
+  take a: Room,
+  take b: Room,
+  viewer: PlayerId,
+  id: PlayerId,
+  name: Name,
+  now: MonotonicTime,
+) -> ProofOnly<Bool> {
+  proved require a.looks_like(b, viewer)
+  claim result
+
+  a.handle(id, :rename(name), now)
+  b.handle(id, :rename(name), now)
+  proof_only(a.looks_like(b, viewer))
 }
 
 // Makes a move as a player's connection would.
