@@ -1,7 +1,10 @@
 # Notes
 
 ## Open questions about the spec
-None.
+- Should `rename` have a limit on its pace? The ticket says "as often as they like", so it has none.
+  But it's the only command that a player can repeat at will during a game and that everyone hears.
+  A script that sends tens of thousands can put a rival on a slow link 64 KB behind, which
+  disconnects them and costs them the game. A player whose link keeps up stays.
 
 ## Rules that must always hold
 1. Nothing happens in the village until another player answers a line in rhyme.
