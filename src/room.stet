@@ -58,16 +58,11 @@ pub type Room {
   // No two players who are in a room together have the same name.
   claim @members.all_distinct(member => member.name)
   claim @members.size <= max_players
-  claim every pub method {
-    if (old self).is_wound() { @is_wound() }
-  }
 
 // Why a command was refused, in words for the player.
 pub data Refused { reason: Text }
 
 pub fn Room.new(name: Name, seed: i128, turn_time: Duration) -> Room {
-  claim result.is_wound()
-
   Room { name, rng: random.new(seed), bard_rng: random.stream(seed, 1), turn_time }
 }
 

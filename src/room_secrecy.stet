@@ -291,11 +291,44 @@ pub fn the_clock_keeps_secrets(
   id = a.playing().current_player().id
   (next, other) = goes_on(a, b, viewer, id, :pass) else return proof_only(true)
   proof same_texts(next, other, viewer)
-  a.tick(now)
-  b.tick(now)
+  prove b.playing().current_player().id == id
+  (name, same_name) = (a.name_of(id), b.name_of(id))
+  prove name == same_name
+  (title, same_title) = (heading(next), heading(other))
+  prove title == same_title
+  prove next.current_player().id == other.current_player().id
+  if next.current_player().id == viewer {
+    (mine, same) = (briefing(next), briefing(other))
+    prove mine == same
+  }
+
+  a.run_out_of_time(viewer, now)
+  b.run_out_of_time(viewer, now)
   prove identical(a.game, some(next)) and identical(b.game, some(other))
   prove a.outbox_of(viewer) == b.outbox_of(viewer)
   proof_only(a.looks_like(b, viewer))
+}
+
+// Ticks when a person's time is up, and says all that comes of it if the game goes on.
+fn Room.run_out_of_time(edit self, viewer: PlayerId, now: MonotonicTime) {
+  proved require @clock is some(clock) and now >= clock.ends
+  proved require @game is some(game) and not game.is_bards_turn()
+  claim identical(self, Room { ..old self, members: @members, game: @game, clock: @clock })
+  claim @has_wound(old @clock, now) and @roster() == (old self).roster()
+  claim if old @game is some(game)
+      and game.outcome_of(game.current_player().id, :pass) returns :made(next)
+      and not next.is_over() {
+    name = (old self).name_of(game.current_player().id)
+    told = (old self).outbox_of(viewer)
+      ?.with_line("{name} is out of time.")
+      .with_line("{name} passes.")
+      .with_line(heading(next))
+    identical(@game, some(next))
+      and @outbox_of(viewer)
+        == if next.current_player().id == viewer { told?.with_line(briefing(next)) } else { told }
+  }
+
+  @tick(now)
 }
 
 // When a bard is due, the room takes one number for its ties, and then does exactly what it would
