@@ -121,7 +121,6 @@ pub fn Game.new(entrants: [Entrant], rounds: Size, seed: i128, bards: [PlayerId]
   spec unshuffled = players
   rng.shuffle(edit players)
   proof permutation_distinct(players, unshuffled, player => player.id)
-  proof permutation_distinct(players, unshuffled, player => player.name)
   Game { players, bards, rounds, ballad: Ballad.new(village), rng }
 }
 

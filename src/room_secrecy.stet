@@ -160,7 +160,6 @@ pub fn a_pass_keeps_secrets(
   a.make(id, :pass, now)
   b.make(id, :pass, now)
   proof same_texts(next, other, viewer)
-  prove a.outbox_of(viewer) == b.outbox_of(viewer)
   proof_only(a.looks_like(b, viewer))
 }
 
@@ -246,7 +245,7 @@ pub fn the_deal_keeps_secrets(
 
   a.begin(dealt)
   b.begin(twin)
-  prove a.outbox_of(viewer) == b.outbox_of(viewer)
+  prove a.outbox_of(viewer) == b.outbox_of(viewer)  // The search is much longer without this.
   proof_only(a.looks_like(b, viewer))
 }
 
@@ -281,7 +280,6 @@ pub fn the_clock_keeps_secrets(
   claim result
 
   if a.playing().is_bards_turn() and a.is_due(now) { return proof_only(true) }
-  proof same_texts(a.playing(), b.playing(), viewer)
   if a.clock is none or (a.clock is some(clock) and now < clock.ends) {
     a.tick(now)
     b.tick(now)
@@ -291,7 +289,6 @@ pub fn the_clock_keeps_secrets(
   id = a.playing().current_player().id
   (next, other) = goes_on(a, b, viewer, id, :pass) else return proof_only(true)
   proof same_texts(next, other, viewer)
-  prove b.playing().current_player().id == id
   (name, same_name) = (a.name_of(id), b.name_of(id))
   prove name == same_name
   (title, same_title) = (heading(next), heading(other))
@@ -305,7 +302,6 @@ pub fn the_clock_keeps_secrets(
   a.run_out_of_time(viewer, now)
   b.run_out_of_time(viewer, now)
   prove identical(a.game, some(next)) and identical(b.game, some(other))
-  prove a.outbox_of(viewer) == b.outbox_of(viewer)
   proof_only(a.looks_like(b, viewer))
 }
 
