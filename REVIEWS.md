@@ -49,3 +49,53 @@ These are gaps that NOTES.md or README.md already names, and that could hurt a p
 3. **With `--seed`, nothing that's dealt is secret.** With `--seed 77`, Ann and Bob start a game.
    Somebody types `join X spy`, `invite`, `start` and `hand`, and is shown Ann's ending. README.md
    said only that the option is for demonstrations.
+
+## 2027-01-09, at 7c7fe6f
+A second look at the same code, where the review above didn't look. One very small bug, and again
+nothing wrong in the rules of play. That review's bug and questions still stand.
+
+### What was tried
+All of it was against the built server, on loopback.
+- Bards' choices, in 360 games on 30 seeds, with 1 to 5 bards and some leavers. A room of people
+  with the same seed copied each move, which showed the bards' hands. A separate model of NOTES.md's
+  rules agreed with every bard's move, including its ties between waiting lines, and with `lines`.
+- Over 20,000 hints. Half were checked to be legal, and none left out an answer when there was one.
+- `look` and the bards' pace, in rooms of one person and five bards. With 200 rooms the slowest
+  `look` took 11 ms. With 5,000 it took 175 ms, and every bard's move took 1.5 to 2.5 s.
+- The limits, in real time: the warning, a minute of not reading, 10 minutes of silence before
+  joining, and 11 after it, with and without half a line typed.
+- 3,000 joins straight after a `quit` under the same name, 14,936 games at once, and 1,800 deals with
+  no seed, which all differed and favored no order of play.
+- Piped and half-closed input, telnet and HTTP openings, odd options, Ctrl-C, a kill and restart, and
+  a server that was paused for 10 s.
+
+Recovering the shuffle's seed still hasn't been tried.
+
+### Bugs
+1. **Very minor: with `--seed`, a `hint` changes what the room's next game deals.**
+   - Input: with `--seed 1`, in each of two rooms, Ann and then Bob join, start, pass until the game
+     ends, and start again. In one room only, Ann types `hint` once during the first game.
+   - Right answer: the same second deal in both. README.md says that `--seed 1` "makes every room
+     deal the same cards", and the rooms had the same players and the same moves.
+   - Without the hint, Ann's second ending was `the snail is in the moat` and `the king holds the
+     ring`. With it, it was `the goat is in the mill` and `the goat is married to the queen`. This
+     can only spoil a rehearsed demonstration.
+
+### For the owner to decide
+Each of these takes a hostile client.
+1. **A stranger can throw a player out between games, without `rename`.** So a limit on the pace of
+   renames wouldn't close the first gap above. Ann joins, and reads steadily at 10 Mbit/s. Eve joins,
+   and sends `invite` and `dismiss Lark` by turns, 100,000 of each. After 0.4 s Ann is told
+   `! You fell too far behind.` and is disconnected. The same happened at 50 Mbit/s. At 100 she
+   stayed, even with five players sending renames at once.
+2. **One machine can keep everyone out, for as long as it likes.** NOTES.md says that a seat may be
+   held for ever, and each seat takes one of the server's connections. With a limit of 1,024 open
+   files, 702 connections that each typed `join X` and a new room filled the server in a second. They
+   sent nothing more, and 30 s later a newcomer still got `! The server is full.` A game under way
+   went on. By the listener's documentation, an Internet address only gets half of the connections,
+   so there it would take several addresses. Should a silent player who isn't in a game be let go?
+3. **A flood of `hint` slows the bards in other rooms.** NOTES.md promises a move in one to three
+   seconds, and says that no other command delays a bard. Beside 1,000 connections that sent `hint`
+   without pause, each in its own game, about two thirds of the bards' moves in 200 other rooms were
+   late, the slowest at 3.4 s, though `look` took at most 61 ms. Beside 5,000, they took 12 to 18 s.
+   Beside 100, none was late. It isn't counted as a bug, since the server was overloaded on purpose.
