@@ -797,3 +797,49 @@ test "a line stays its author's when two players swap names" with scenarios {
       """)
   })
 }
+
+// ## Floods
+//
+// Work takes no time here, so a player who reads straight after a flood is reading promptly.
+// test/run.stet sends longer ones, to a player who reads 100 KB a second.
+
+test "a player can't win by renaming until their rival is disconnected" with scenarios {
+  with_server(() => {
+    start_game()
+    _ = send("bob", "say the queen then tumbled in the glade\n")
+    _ = send("ann", "answer 1 the queen then stole the muddy spade\n")
+    _ = send("ann", "say the king fell in the haunted spring\n")
+    _ = send("bob", "answer 2 one day the snail espoused the king\npass\n")
+
+    heard = send("bob", "rename Abcdefghijklmnop\nrename Bbcdefghijklmnop\n".repeat(2500))
+    expect heard.count("\n") == 5000
+    expect receive("ann").count("! ") == 0
+    expect send("ann", "pass\n").starts_with("Ann passes.\n\n== Round 3 of 5: ")
+  })
+}
+
+test "a stranger can't throw a player out by inviting and dismissing a bard" with scenarios {
+  with_server(() => {
+    _ = send("ann", "join ann\n")
+    _ = send("eve", "join eve\n" + "invite\ndismiss Lark\n".repeat(2500))
+    close("eve")
+    expect receive("ann").ends_with("Eve has left.\n")
+    expect send("ann", "look\n").starts_with("! No game has begun.")
+  })
+}
+
+test "strangers can't throw a player out by coming and going" with scenarios {
+  set_time_limit(120s)
+  (command, visits) = each(("start\n", 100), ("", 1500))
+  with_server(() => {
+    _ = send("cat", "join cat\n")
+    _ = tasks.map_index(visits, max_tasks: 100, visit => {
+      wait(1ms * (visit % 100))
+      _ = send("visitor{visit}", "join v{visit.zero_pad(15)}\n{command}quit\n")
+      close("visitor{visit}")
+    })
+
+    expect receive("cat").count("! ") == 0
+    expect send("cat", "look\n").starts_with("! No game has begun.")
+  })
+}
