@@ -438,3 +438,77 @@ test "however people rename, the deals, the clock and the bards' moves are as th
     plain.handle(ann, :start, Clock.monotonic())
   }
 }
+
+// ## Floods
+
+type Stranger = Int where 0 <= it < max_players - 1
+type Deed = sit_down | get_up | follow_hint | ask(Request)
+
+// Ann's room, and the strangers who have a seat in it. She reads 100 KB a second and never types.
+data Siege { room: Room, now: MonotonicTime, seats: Map<Int, PlayerId> = Map(), unread: Int = 0 }
+
+fn Siege.new(seed: Int) -> Siege {
+  now = Clock.monotonic()
+  var room = Room.new("Abcdefghijklmnop", seed, 1s)
+  _ = room.join("Ann")
+  Siege { room, now }
+}
+
+// A stranger who has no seat begins by asking for one.
+fn Siege.act(edit self, stranger: Stranger, deed: Deed) {
+  if not @seats.has(stranger) {
+    @seats[stranger] = @room.join("S{stranger.zero_pad(15)}") catch _ { return }
+  }
+
+  id = @seats.get(stranger) else panic("they've just sat down")
+  match deed {
+    :sit_down => {}
+    :get_up => {
+      @room.leave(id, @now)
+      _ = @seats.swap_remove(stranger)
+    }
+    :follow_hint => if @room.game?.current_player().id == id { @room.play_a_move(@now) }
+    :ask(request) => @room.handle(id, request, @now)
+  }
+
+  for _, each in @seats { _ = @room.take_outbox(each) }
+}
+
+// It gives her no credit for what the network would hold.
+fn Siege.expect_ann_keeps_up(edit self, pause: Duration) {
+  @unread += @room.take_outbox(ann).text.size
+  expect @unread < max_outbox_size
+  @unread = max(@unread - pause.micros() / 10, 0)
+  @now += pause
+  @room.tick(@now)
+}
+
+test "whatever others do over and over, a player who reads 100 KB a second keeps up" (
+  seed: Int,
+  routine: [(Stranger, Deed); 6],
+  micros_apart: u8,
+) {
+  set_time_limit(120s)
+  var siege = Siege.new(seed)
+  for _ in 0..300 {
+    for (stranger, deed) in routine {
+      siege.act(stranger, deed)
+      siege.expect_ann_keeps_up(1us * micros_apart)
+    }
+  }
+}
+
+// Nothing sends her more than a new game does.
+test "a player who reads 100 KB a second keeps up with games that are abandoned at once" {
+  set_time_limit(120s)
+  (strangers, pause) = (each(1, 2, 5), each(0s, 1ms, 10ms))
+  var siege = Siege.new(1)
+  for _ in 0..100 {
+    for deed in [Deed.sit_down, :ask(:start), :follow_hint, :follow_hint, :get_up] {
+      for stranger in 0..strangers {
+        siege.act(stranger, deed)
+        siege.expect_ann_keeps_up(pause)
+      }
+    }
+  }
+}
