@@ -1,10 +1,9 @@
 # Notes
 
 ## Open questions about the spec
-- Should `rename` have a limit on its pace? The ticket says "as often as they like", so it has none.
-  But it's the only command that a player can repeat at will during a game and that everyone hears.
-  A script that sends tens of thousands can put a rival on a slow link 64 KB behind, which
-  disconnects them and costs them the game. A player whose link keeps up stays.
+- Is it all right that the limit on pace is shared by a room? It has to cover strangers who keep
+  reconnecting, and there are no accounts. So while one client floods a room, other people's `join`,
+  `rename`, `invite`, `dismiss` and `start` there are mostly refused too.
 
 ## Rules that must always hold
 1. Nothing happens in the village until another player answers a line in rhyme.
@@ -22,6 +21,8 @@
 11. A player who renames keeps their seat, their hand, their ending and the time that they had left.
 12. No two players who are in a room together have the same name.
 13. A refused `rename` changes nothing.
+14. Nothing that other people send can disconnect a player who reads 100 KB a second or more.
+15. A command that's refused for its pace changes nothing, and only its sender hears of it.
 
 ## Other rules
 - A name is 1 to 16 ASCII letters or digits. Case is ignored in names, commands and lines, and so
@@ -48,12 +49,14 @@
 - A shutdown abandons the games that are under way, with no verdict. Once it has begun, nobody is
   said to have left, and the clocks stop, so no bard moves.
 - Every refusal starts with `!`, and leaves the connection open. A command is at most 256 bytes.
+- Only commands that are carried out count toward a room's limit on pace. One that comes too fast is
+  refused for that before any other reason is looked for, except for a `join` during a game.
 - A client is disconnected if it's silent for 10 minutes before joining, falls 64 KB behind in
   reading, or reads nothing for a minute while the server waits to send.
 
 ### Renaming
-- Anybody who has joined may `rename NAME`, at any time and as often as they like. Everyone in the
-  room hears of it, and the new name is used from then on, in later games too.
+- Anybody who has joined may `rename NAME` at any time, within the room's limit on pace. Everyone in
+  the room hears of it, and the new name is used from then on, in later games too.
 - It's refused if anybody now in the room has the name, including a bard or the player who asks.
   Only that player hears a refusal.
 - The old name is free at once. So is the name of a player who has left the game, whose ending is
@@ -83,5 +86,6 @@
 - Each move of a bard's comes one to three seconds after the game's previous move, or its start.
   Leaving in your own turn counts as a move, and no other command hurries or delays a bard. It never
   runs out of time.
+- A server that's overloaded on purpose may be late with its bards.
 - With 200 rooms playing, each of one person and five bards, a `look` is answered within a quarter
   of a second.

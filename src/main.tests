@@ -422,7 +422,11 @@ test "a player who falls far behind is told so, and disconnected" with scenarios
     _ = send("ann", "join ann\n")
 
     // Each visit sends Ann a whole game, of about 3 KB.
-    for visit in 0..80 { _ = send("visitor{visit}", "join bob\nstart\nquit\n") }
+    for visit in 0..80 {
+      _ = send("visitor{visit}", "join bob\nstart\nquit\n")
+      wait(200ms)
+    }
+
     reply = write_bytes("ann", "", 1s)
     expect reply.bytes().ends_with("! You fell too far behind.\n") and reply.is_closed()
   })
@@ -841,5 +845,63 @@ test "strangers can't throw a player out by coming and going" with scenarios {
 
     expect receive("cat").count("! ") == 0
     expect send("cat", "look\n").starts_with("! No game has begun.")
+  })
+}
+
+const too_fast = "! Too much is happening in that room at once. Try again in a moment.\n"
+
+test "a room can be set up all at once" with scenarios {
+  with_server(() => {
+    dismissals = ["Lark", "Wren", "Finch", "Robin", "Thrush"].map(name => "dismiss {name}\n")
+    setup = "invite\n".repeat(5) + dismissals.join("") + "rename A\nrename B\nrename Ann\n"
+    replies = tasks.map_index(6, i => {
+      if i == 0 { return send("ann", "join Ann\n" + setup) }
+      wait(50ms)
+      send("p{i}", "join p{i}\nrename q{i}\n")
+    })
+
+    expect replies.all(reply => not reply.contains("!")) and replies[0].count("is now called") == 8
+    expect send("ann", "start\n").contains("The ballad begins.")
+  })
+}
+
+// Sends these once Bob has used up the Tavern's allowance, and before any of it has come back.
+fn amid_a_flood(commands: [(Str, Str)]) -> List<Text> {
+  tasks.map_index(commands.size + 1, at => {
+    if at == commands.size { return send("bob", "rename Rob\nrename Bob\n".repeat(50)) }
+    wait(50ms)
+    send(commands[at].0, commands[at].1)
+  })
+}
+
+test "a command that comes too fast is refused, and nobody else hears of it" with scenarios {
+  with_server(() => {
+    _ = send("ann", "join ann\ninvite\n")
+    _ = send("bob", "join bob\n")
+    replies = amid_a_flood([
+      ("ann", "rename Anna\ninvite\ndismiss Lark\nstart\n"),
+      ("cy", "join cy\n"),
+      ("dee", "join dee loft\ninvite\n"),
+    ])
+
+    expect replies[0].ends_with(too_fast.repeat(4)) and replies[0].count("!") == 4
+    expect replies[1] == welcome + too_fast
+    expect replies[2].ends_with("Here now: Dee and Lark (bard).\n")
+    expect replies[3].replace(too_fast, "").lines().all(row => row.contains("ob is now called"))
+    expect send("cy", "join cy\n").contains("Here now: Ann, Lark (bard), ")
+  })
+}
+
+test "a flood doesn't hold up another player's move, hint, look or quit" with scenarios {
+  with_server(() => {
+    start_game()
+    _ = send("bob", "say the queen then tumbled in the glade\n")
+    moves = "answer 1 the queen then stole the muddy spade\nsay the king fell in the haunted spring"
+    replies = amid_a_flood([("ann", "hint\nlook\n{moves}\nrename Anna\nquit\n")])
+    for part in ["You could: ", "\nThe village", "Ann answers line 1", "Ann says line 2"] {
+      expect replies[0].contains(part)
+    }
+
+    expect replies[0].count("! ") == 1 and replies[0].ends_with(too_fast + "Farewell.\n")
   })
 }

@@ -2,6 +2,7 @@
 part room_secrecy
 
 import random { Rng }
+import rate_limit { Bucket, BucketLimit }
 import ./advice
 import ./bard
 import ./command { Name, Request }
@@ -22,6 +23,13 @@ const warning_time = 30s
 const bard_pause = 1500ms
 
 const max_outbox_size = 64 << 10  // A player who falls further behind than this is disconnected.
+
+// How fast a room takes joins and the requests that `is_paced` lists. The most that they can send a
+// player is about 3 KB for a join and a start, so a whole burst fits in an outbox, and what follows
+// is far below the 100 KB a second that a player is expected to read.
+const pace = BucketLimit { burst: 30, n: 10, per: 1s }
+
+const too_fast = "Too much is happening in that room at once. Try again in a moment."
 const game_under_way = "A game is under way in that room. Try another: join NAME ROOM"
 const bards_between_games = "Bards only come and go between games."
 const too_far_behind = "! You fell too far behind.\n"
@@ -46,6 +54,7 @@ pub type Room {
   rng: Rng,
   bard_rng: Rng,  // kept apart, so that bards don't change what's dealt or hinted
   turn_time: Duration,
+  allowance: Bucket,  // the room's and not a player's, or leaving and joining would renew it
   members: List<Member> = [],  // in the order that they came
   ids_given: Size = 0,
   game: Game? = none,
@@ -62,15 +71,21 @@ pub type Room {
 // Why a command was refused, in words for the player.
 pub data Refused { reason: Text }
 
-pub fn Room.new(name: Name, seed: i128, turn_time: Duration) -> Room {
-  Room { name, rng: random.new(seed), bard_rng: random.stream(seed, 1), turn_time }
+pub fn Room.new(name: Name, seed: i128, turn_time: Duration, now: MonotonicTime) -> Room {
+  Room {
+    name,
+    rng: random.new(seed),
+    bard_rng: random.stream(seed, 1),
+    turn_time,
+    allowance: Bucket.full(pace, now),
+  }
 }
 
 pub fn Room.is_deserted(self) -> Bool { @members.all(member => member.is_bard()) }
 
 // ## Coming and going
 
-pub fn Room.join(edit self, name: Name) -> PlayerId {
+pub fn Room.join(edit self, name: Name, now: MonotonicTime) -> PlayerId {
   // Nobody slips into a game, even under the name of a player who has left it.
   claim if old @game is not none { fails and identical(self, old self) }
 
@@ -82,6 +97,7 @@ pub fn Room.join(edit self, name: Name) -> PlayerId {
   claim @has_the_people_of(old self)
 
   if @game is not none { fail Refused { reason: game_under_way } }
+  @check_pace(now)
   @check_name_is_free(name)
   if @members.size >= max_players {
     newest_bard = @members.last_where(member => member.is_bard())
@@ -89,6 +105,7 @@ pub fn Room.join(edit self, name: Name) -> PlayerId {
     @dismiss(newest_bard.name)
   }
 
+  @spend_allowance(now)
   @seat(name, Outbox {})
 }
 
@@ -223,7 +240,11 @@ pub fn Room.handle(edit self, id: PlayerId, request: Request, now: MonotonicTime
   // A rename leaves a running clock as it was.
   claim if request is :rename(_) and (old self).is_wound() { @clock == old @clock }
 
-  @carry_out(id, request) catch e {
+  {
+    if is_paced(request) { @check_pace(now) }
+    @carry_out(id, request)
+    if is_paced(request) { @spend_allowance(now) }
+  } catch e {
     reason = match e {
       Refused(refused) => refused.reason
       Refusal(refusal) => advice.on_refusal(refusal)
@@ -398,6 +419,23 @@ fn prompt(game: Game) -> Str {
     "Your turn. You may answer NUMBER LINE first. Then say LINE, or pass."
   }
 }
+
+// ## The pace
+
+// These are heard by everyone, and could be repeated without end. Moves have to wait for their
+// turn, and only the player who asks a question hears the answer.
+table is_paced(request: Request) -> Bool {
+  :rename(_) or :invite or :dismiss(_) or :start => true
+  :say(_) or :answer(..) or :pass                => false
+  :hint or :look or :hand or :lines or :ballad   => false
+}
+
+fn Room.check_pace(self, now: MonotonicTime) {
+  if @allowance.remaining(pace, now) < 1 { fail Refused { reason: too_fast } }
+}
+
+// Only a command that was carried out is counted, since nobody else hears of one that's refused.
+fn Room.spend_allowance(edit self, now: MonotonicTime) { _ = @allowance.try_take(pace, now) }
 
 // ## The turn clock
 

@@ -4,13 +4,16 @@ import ./fixtures { ann, bob }
 import ./game { Player, with_secrets }
 import ./prose
 
+fn empty_room(seed: Int) -> Room { Room.new("Loft", seed, 3m, Clock.monotonic()) }
+
 test "a player who never reads is cut off, and the others aren't" {
-  var room = Room.new("Loft", 1, 3m)
-  _ = room.join("Ann")
-  _ = room.join("Bob")
-  for _ in 0..2000 {
-    cy = room.join("Cy")
-    room.leave(cy, Clock.monotonic())
+  var room = empty_room(1)
+  _ = room.join("Ann", Clock.monotonic())
+  _ = room.join("Bob", Clock.monotonic())
+  for visit in 0..2000 {
+    now = Clock.monotonic() + 1s * visit
+    cy = room.join("Cy", now)
+    room.leave(cy, now)
     expect not room.take_outbox(bob).is_last
   }
 
@@ -32,8 +35,8 @@ fn Room.first_hint(edit self, id: PlayerId) -> Text {
 }
 
 fn started_room(seed: Int) -> Room {
-  var room = Room.new("Loft", seed, 3m)
-  for who in Who.all { _ = room.join(who.called()) }
+  var room = empty_room(seed)
+  for who in Who.all { _ = room.join(who.called(), Clock.monotonic()) }
   room.handle(ann, :start, Clock.monotonic())
   room
 }
@@ -214,8 +217,8 @@ test "a player's hand leaves no trace in the next player's hint" {
 
 test "a room's game has the rounds for its size, and shows each player their secrets once" {
   size = each(2..=6)
-  var room = Room.new("Loft", 1, 3m)
-  for number in 0..size { _ = room.join("P{number}") }
+  var room = empty_room(1)
+  for number in 0..size { _ = room.join("P{number}", Clock.monotonic()) }
   room.handle(PlayerId(0), :start, Clock.monotonic())
   game = copy room.game else panic("no game began")
   expect game.players.size == size and game.rounds == if size <= 3 { 5 } else { 4 }
@@ -273,10 +276,10 @@ const bob_among_bards = PlayerId(2)
 
 // Ann and Bob, with a bard between them and two after.
 fn room_with_bards(seed: Int) -> Room {
-  var room = Room.new("Loft", seed, 3m)
-  _ = room.join("Ann")
+  var room = empty_room(seed)
+  _ = room.join("Ann", Clock.monotonic())
   room.invite()
-  _ = room.join("Bob")
+  _ = room.join("Bob", Clock.monotonic())
   room.invite()
   room.invite()
   room.handle(ann, :start, Clock.monotonic())
@@ -288,8 +291,8 @@ fn Room.run_down_clock(edit self) { @tick(@clock?.ends else panic("no clock is r
 
 test "bards are dealt what people would be, game after game" {
   seed = each(0..5)
-  var room = room_with_bards(seed), people = Room.new("Loft", seed, 3m)
-  for member in room.members { _ = people.join(member.name) }
+  var room = room_with_bards(seed), people = empty_room(seed)
+  for member in room.members { _ = people.join(member.name, Clock.monotonic()) }
   people.handle(ann, :start, Clock.monotonic())
   for _ in 0..2 {
     expect room.game is not none and room.game?.players == people.game?.players
@@ -303,8 +306,8 @@ test "bards are dealt what people would be, game after game" {
 
 test "a bard's move is heard just as if a person had typed it" {
   seed = each(0..5)
-  var room = room_with_bards(seed), people = Room.new("Loft", seed, 3m)
-  for member in room.members { _ = people.join(member.name) }
+  var room = room_with_bards(seed), people = empty_room(seed)
+  for member in room.members { _ = people.join(member.name, Clock.monotonic()) }
   people.handle(ann, :start, Clock.monotonic())
   _ = (room.take_outbox(ann), people.take_outbox(ann))
   while copy room.game is some(game) {
@@ -421,7 +424,7 @@ test "however people rename, the deals, the clock and the bards' moves are as th
   seed = each(0..3)
   names: List<Name> = ["Ann", "Bob", "Dee", "Lark"]
   var room = room_with_bards(seed), plain = copy room, rng = random.new(seed)
-  for _ in 0..2 {
+  for games_played in 1..=2 {
     while room.clock?.ends is some(due) {
       for id in [ann, bob_among_bards] {
         room.handle(id, :rename(names[rng.below(names.size)]), due - 1s)
@@ -434,8 +437,9 @@ test "however people rename, the deals, the clock and the bards' moves are as th
     }
 
     expect plain.game is none
-    room.handle(ann, :start, Clock.monotonic())
-    plain.handle(ann, :start, Clock.monotonic())
+    later = Clock.monotonic() + 2h * games_played
+    room.handle(ann, :start, later)
+    plain.handle(ann, :start, later)
   }
 }
 
@@ -449,15 +453,15 @@ data Siege { room: Room, now: MonotonicTime, seats: Map<Int, PlayerId> = Map(), 
 
 fn Siege.new(seed: Int) -> Siege {
   now = Clock.monotonic()
-  var room = Room.new("Abcdefghijklmnop", seed, 1s)
-  _ = room.join("Ann")
+  var room = Room.new("Abcdefghijklmnop", seed, 1s, now)
+  _ = room.join("Ann", now)
   Siege { room, now }
 }
 
 // A stranger who has no seat begins by asking for one.
 fn Siege.act(edit self, stranger: Stranger, deed: Deed) {
   if not @seats.has(stranger) {
-    @seats[stranger] = @room.join("S{stranger.zero_pad(15)}") catch _ { return }
+    @seats[stranger] = @room.join("S{stranger.zero_pad(15)}", @now) catch _ { return }
   }
 
   id = @seats.get(stranger) else panic("they've just sat down")
@@ -511,4 +515,31 @@ test "a player who reads 100 KB a second keeps up with games that are abandoned 
       }
     }
   }
+}
+
+test "a room takes 30 paced commands at once, and then 10 a second" {
+  var room = empty_room(1)
+  start = Clock.monotonic()
+  _ = room.join("Ann", start)
+  for (elapsed, accepted) in [(0ms, 29), (99ms, 0), (100ms, 1), (1100ms, 10), (1h, 30)] {
+    for attempt in 0..40 {
+      room.handle(ann, :rename("A{elapsed.ms()}x{attempt}"), start + elapsed)
+    }
+
+    heard = room.take_outbox(ann).text
+    expect heard.count("is now called") == accepted and heard.count(too_fast) == 40 - accepted
+  }
+}
+
+test "questions, moves and refused commands don't use up a room's allowance" {
+  var room = started_room(1)
+  for _ in 0..40 {
+    for typed in ["hint", "look", "pass", "start", "invite", "dismiss Lark", "rename Bob"] {
+      expect not room.type_in(ann, typed).contains(too_fast)
+    }
+
+    expect room.join("Dee", Clock.monotonic()) fails Refused { .. }
+  }
+
+  expect room.type_in(ann, "rename Dee") == "Ann is now called Dee.\n"
 }

@@ -26,7 +26,8 @@ pub unique type Seat { room: Name, player: PlayerId } cleanup leave(room, player
 pub fn join(room: Name, name: Name) -> Seat {
   player = shared_state.change(Shared, (state, tx) => {
     seed: i128 = if state.fixed_seed is some(fixed) { fixed } else { Random.bytes(8).load_le64(0) }
-    id = state.rooms.get_or_insert(room, Room.new(room, seed, state.turn_time)).join(name)
+    now = Clock.monotonic()
+    id = state.rooms.get_or_insert(room, Room.new(room, seed, state.turn_time, now)).join(name, now)
     tx.wake_all(news_of(room))
     id
   })

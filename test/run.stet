@@ -1,7 +1,6 @@
 // Checks the built server over real sockets: many full rooms play whole games at once, beside a
-// client that sends a huge line. Then a player renames over and over, and then many people play
-// with bards. Last, slow readers sit through floods. The program's path is in PROGRAM, and a free
-// port is in PORT.
+// client that sends a huge line. Then many people play with bards, and last, slow readers sit
+// through floods. The program's path is in PROGRAM, and a free port is in PORT.
 import exec
 import net
 import settings
@@ -75,29 +74,6 @@ fn play_all(port: net.Port) {
   }
 
   if Set.of(finishes).size != rooms { panic("two rooms sang the same ballad") }
-}
-
-// A burst of renames during a game mustn't cost the seat of a player who keeps reading.
-fn rename_in_a_burst(port: net.Port) {
-  var ann = Client { socket: net.connect("127.0.0.1", port) }
-  bob = Client { socket: net.connect("127.0.0.1", port) }
-  ann.send("join Ann burst")
-  while not ann.next_line().starts_with("Ann has joined") {}
-  bob.send("join Bob burst\nstart")
-
-  // The announcements come to three times what an outbox holds. Many more would overflow the
-  // sockets' buffers too, if this script were held up.
-  burst = "rename A\nrename Abcdefghijklmnop\n".repeat(3000) + "rename Rob\nquit"
-  last = "Abcdefghijklmnop is now called Rob."
-  _ = tasks.all(
-    () => {
-      while ann.next_line() != last {}
-    },
-    () => bob.send(burst),
-    () => {
-      while bob.socket.next() is not none {}
-    },
-  )
 }
 
 // Plays what `hint` suggests against five bards, and times their moves. It also times a `look`
@@ -232,7 +208,6 @@ fn main() {
   port = settings.port("PORT") else panic("PORT isn't set")
   with_server(port, [], () => {
     _ = tasks.all(() => play_all(port), () => send_huge_line(port))
-    rename_in_a_burst(port)
     tasks.each_index(bard_rooms, room => play_with_bards(port, room))
   })
 
