@@ -905,3 +905,17 @@ test "a flood doesn't hold up another player's move, hint, look or quit" with sc
     expect replies[0].count("! ") == 1 and replies[0].ends_with(too_fast + "Farewell.\n")
   })
 }
+
+test "a player who is partway through too long a line isn't left behind by the news"
+    with scenarios {
+  with_server(() => {
+    _ = send("ann", "join ann\n" + "a".repeat(300))
+    for visit in 0..40 {
+      _ = send("visitor{visit}", "join bob\nstart\nquit\n")
+      _ = receive("ann")
+    }
+
+    expect send("ann", "\n") == "! That's too long. The limit is 256 bytes.\n"
+    expect send("ann", "look\n").starts_with("! No game has begun.")
+  })
+}
