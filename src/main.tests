@@ -919,3 +919,22 @@ test "a player who is partway through too long a line isn't left behind by the n
     expect send("ann", "look\n").starts_with("! No game has begun.")
   })
 }
+
+test "however much of a line a player has typed, they hear the news, and the line is kept"
+    with scenarios {
+  size = each(5, 255, 256, 257, 258, 259, 100_000)
+  (last_typed, rest) = each(("", "\n"), ("", "\r\n"), ("\r", "\n"))
+  with_server(() => {
+    _ = send("ann", "join ann\n" + "words".pad_end(size) + last_typed)
+    _ = send("bob", "join bob\n")
+    expect receive("ann") == "Bob has joined Tavern. Here now: Ann and Bob.\n"
+
+    reply = if size <= 256 {
+      view.of_face_up_cards()
+    } else {
+      "! That's too long. The limit is 256 bytes."
+    }
+
+    expect send("ann", rest + "quit\n") == "{reply}\nFarewell.\n"
+  })
+}
