@@ -61,6 +61,9 @@ fn play(edit connection: listener.Connection, seat: Seat) {
     if outbox.is_last { return }
 
     connection.mark_idle()
+    if not wait_for_line(edit connection, seat) { continue }
+
+    // This doesn't wait, but in a burst it lets the others be sent each line's news.
     line = connection.read_line_or(
       max_line_size,
       seat.news(),
@@ -80,6 +83,19 @@ fn play(edit connection: listener.Connection, seat: Seat) {
       :quit => return connection.send("Farewell.\n")
     }
   }
+}
+
+// Returns whether a whole line has arrived. It gives up whenever there's news or more input, so
+// that a line which is never finished holds nothing up.
+fn wait_for_line(edit connection: listener.Connection, seat: Seat) -> Bool {
+  if connection.buffered().has('\n') { return true }
+
+  // Of a line that's too long, keep just enough that it still is, even if it ends in a CR.
+  excess = connection.buffered_size() - (max_line_size + 2)
+  if excess > 0 { connection.skip(excess) }
+
+  _ = connection.wait_for_more_input_or(seat.news(), forever, () => seat.has_output())
+  connection.buffered().has('\n')
 }
 
 // Players are people, who mistype, so a bad line gets advice and doesn't end the connection.
