@@ -802,6 +802,61 @@ test "a line stays its author's when two players swap names" with scenarios {
   })
 }
 
+// ## Silence
+
+const too_quiet = "! You've been quiet too long. Farewell.\n"
+
+// Lets time pass until this long after the checkpoint.
+fn wait_until(since: scenarios.Checkpoint, elapsed: Duration) {
+  wait(elapsed - Duration.from_ms(checkpoint().at - since.at))
+}
+
+fn expect_still_here(connection: Str) {
+  reply = write_bytes(connection, "", 10ms)
+  expect not reply.is_closed() and not reply.bytes().contains(too_quiet)
+}
+
+fn expect_let_go(connection: Str) {
+  reply = write_bytes(connection, "", 1s)
+  expect reply.bytes().ends_with(too_quiet) and reply.is_closed()
+}
+
+test "a person who is silent for 30 minutes between games gives up their seat" with scenarios {
+  with_server(() => {
+    start = checkpoint()
+    _ = send("ann", "join ann\n")
+    _ = send("bob", "join bob\n")
+    wait_until(start, 20m)
+    _ = send("bob", "\n")
+    wait_until(start, 29m)
+    expect_still_here("ann")
+    wait_until(start, 31m)
+    expect_let_go("ann")
+    expect receive("bob") == "Ann has left.\n"
+    wait_until(start, 49m)
+    expect_still_here("bob")
+    wait_until(start, 51m)
+    expect_let_go("bob")
+    expect send("cy", "join cy\n").ends_with("Here now: Cy.\n")
+  })
+}
+
+test "silence doesn't count during a game, and starts again when it ends" with scenarios {
+  settings: List<Text> = ["--listen", "127.0.0.1:8090", "--seed", "1", "--turn-time", "1h"]
+  scenarios.run(main, settings: settings, () => {
+    start_game()
+    wait(45m)
+    for name in ["ann", "bob"] { expect_still_here(name) }
+    end = checkpoint()
+    _ = send("bob", "quit\n")
+    expect receive("ann").ends_with("Type start to play again.\n")
+    wait_until(end, 29m)
+    expect_still_here("ann")
+    wait_until(end, 31m)
+    expect_let_go("ann")
+  })
+}
+
 // ## Floods
 //
 // Work takes no time here, so a player who reads straight after a flood is reading promptly.
