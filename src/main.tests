@@ -857,6 +857,55 @@ test "silence doesn't count during a game, and starts again when it ends" with s
   })
 }
 
+// What a client sends, and whether Ann's silence is then counted afresh.
+const stirs: List<(Text, Text, Bool)> = [
+  ("ann", "", false),
+  ("ann", "\n", true),
+  ("ann", "help\n", true),
+  ("ann", "dance\n", true),
+  ("ann", "look\n", true),
+  ("ann", "invite\n", true),
+  ("ann", "loo", false),
+  ("ann", "\nloo", true),
+  ("ann", "a".repeat(300), false),
+  ("ann", "a".repeat(300) + "\n", true),
+  ("bob", "join bob\nrename rob\n", false),
+  ("bob", "join bob\nstart\nquit\n", true),
+  ("bob", "join bob loft\ninvite\nstart\n", false),
+]
+
+test "whatever came last, a seat is kept for 30 minutes after a whole line or a game, and no more"
+    with scenarios {
+  set_time_limit(120s)
+  (client, text, counts) = each(stirs)
+  with_server(() => {
+    start = checkpoint()
+    _ = send("ann", "join ann\n")
+    wait_until(start, 20m)
+    _ = send(client, text)
+    due = if counts { 50m } else { 30m }
+    wait_until(start, due - 2s)
+    expect_still_here("ann")
+    wait_until(start, due + 2s)
+    expect_let_go("ann")
+  })
+}
+
+test "a game that starts as a silent person's time runs out either keeps them or is without them"
+    with scenarios {
+  set_time_limit(120s)
+  lateness = 1ms * each(-4..=4)
+  with_server(() => {
+    start = checkpoint()
+    _ = send("ann", "join ann\n")
+    _ = send("bob", "join bob\ninvite\n")
+    wait_until(start, 30m + lateness)
+    is_dealt_in = not send("bob", "start\n").starts_with("Ann has left.\n")
+    if is_dealt_in { expect_still_here("ann") } else { expect_let_go("ann") }
+    if lateness.ms().abs() == 4 { expect is_dealt_in == (lateness < 0s) }
+  })
+}
+
 // ## Floods
 //
 // Work takes no time here, so a player who reads straight after a flood is reading promptly.
