@@ -28,7 +28,7 @@
 - A name is 1 to 16 ASCII letters or digits. Case is ignored in names, commands and lines, and so
   are punctuation and symbols in a line.
 - The default room is Tavern. Nobody can join a room while its game is under way. Between games
-  anyone can, and may `start` or hold a seat for ever, since rooms have no passwords.
+  anyone can, and may `start`, since rooms have no passwords.
 - The order of play is random. After a game, its players stay in the room and can start another.
 - An ending has two halves, which must both be true: somebody is in a place, and somebody holds a
   thing or is married to somebody. Neither is true at first. Two players' endings may clash, and

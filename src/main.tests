@@ -385,7 +385,7 @@ test "an answer starts the clock again" with scenarios {
 test "a game that everyone ignores still ends, and its players keep their seats" with scenarios {
   with_server(() => {
     start_game()
-    wait(2h)
+    wait(1h)
     heard = receive("ann")
     expect heard.count("is out of time.") == 11 and heard.ends_with("Type start to play again.\n")
   })

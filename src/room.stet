@@ -17,6 +17,7 @@ import ./village { Village }
 
 const max_players = 6
 const warning_time = 30s
+const max_silence = 30m  // between games
 
 // A bard moves at the first tick after this pause. Ticks are a second apart, which leaves half a
 // second to spare at each end of the one to three seconds that people are promised.
@@ -59,6 +60,7 @@ pub type Room {
   ids_given: Size = 0,
   game: Game? = none,
   clock: TurnClock? = none,
+  idle_since: MonotonicTime,  // when the last game ended, or the room opened
 }
   // An id stands for one member, so nobody is sent another's news.
   claim @members.all_distinct(member => member.id)
@@ -78,6 +80,7 @@ pub fn Room.new(name: Name, seed: i128, turn_time: Duration, now: MonotonicTime)
     bard_rng: random.stream(seed, 1),
     turn_time,
     allowance: Bucket.full(pace, now),
+    idle_since: now,
   }
 }
 
@@ -221,6 +224,12 @@ pub fn Room.leave(edit self, id: PlayerId, now: MonotonicTime) {
   game.leave(id)
   if was_their_turn or game.is_over() { @announce_turn() }
   @wind_clock(now)
+}
+
+// When a person who stays silent has to give up their seat. Everyone here was either in the room's
+// last game or has sent a line since, to join.
+pub fn Room.silence_deadline(self, last_line: MonotonicTime) -> MonotonicTime? {
+  if @game is none { max(last_line, @idle_since) + max_silence } else { none }
 }
 
 fn Room.remove_member(edit self, id: PlayerId) {
@@ -440,11 +449,12 @@ fn Room.spend_allowance(edit self, now: MonotonicTime) { _ = @allowance.try_take
 // ## The turn clock
 
 fn Room.wind_clock(edit self, now: MonotonicTime) {
-  claim identical(self, Room { ..old self, clock: @clock })
+  claim identical(self, Room { ..old self, clock: @clock, idle_since: @idle_since })
   claim @has_wound(old @clock, now)
 
   stage = @game.map(game => Stage { turn: game.turn, has_answered: game.has_answered })
   if stage == @clock?.stage { return }
+  if stage is none { @idle_since = now }
   time = if @game is some(game) and game.is_bards_turn() { bard_pause } else { @turn_time }
   @clock = stage.map(current => TurnClock {
     stage: current,

@@ -87,6 +87,12 @@ pub fn Seat.has_output(self) -> Bool {
   shared_state.read(Shared, state => state.rooms.at(@room).has_output_for(@player))
 }
 
+// How much longer the player may stay silent, given when they last sent a whole line.
+pub fn Seat.time_left(self, last_line: MonotonicTime) -> Duration {
+  deadline = shared_state.read(Shared, state => state.rooms.at(@room).silence_deadline(last_line))
+  (deadline else return forever) - Clock.monotonic()
+}
+
 pub fn Seat.take_outbox(self) -> Outbox {
   shared_state.change(Shared, (state, _) => state.rooms.at_to_edit(@room).take_outbox(@player))
 }

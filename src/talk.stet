@@ -53,15 +53,17 @@ fn wait_for_join(edit connection: listener.Connection) -> Seat? {
 }
 
 fn play(edit connection: listener.Connection, seat: Seat) {
-  // A player may wait long for others. TCP keepalive drops one whose machine has gone.
+  // The listener would count part of a line, and silence during a game, so it's timed here instead.
   connection.idle_timeout = forever
+  var last_line = Clock.monotonic()
   loop {
     outbox = seat.take_outbox()
     connection.send(outbox.text)
     if outbox.is_last { return }
 
     connection.mark_idle()
-    if not wait_for_line(edit connection, seat) { continue }
+    if not wait_for_line(edit connection, seat, last_line) { continue }
+    last_line = Clock.monotonic()
 
     // This doesn't wait, but in a burst it lets the others be sent each line's news.
     line = connection.read_line_or(
@@ -87,15 +89,24 @@ fn play(edit connection: listener.Connection, seat: Seat) {
 
 // Returns whether a whole line has arrived. It gives up whenever there's news or more input, so
 // that a line which is never finished holds nothing up.
-fn wait_for_line(edit connection: listener.Connection, seat: Seat) -> Bool {
+fn wait_for_line(
+  edit connection: listener.Connection,
+  seat: Seat,
+  last_line: MonotonicTime,
+) -> Bool {
   if connection.buffered().has('\n') { return true }
 
   // Of a line that's too long, keep just enough that it still is, even if it ends in a CR.
   excess = connection.buffered_size() - (max_line_size + 2)
   if excess > 0 { connection.skip(excess) }
 
-  _ = connection.wait_for_more_input_or(seat.news(), forever, () => seat.has_output())
-  connection.buffered().has('\n')
+  time_left = seat.time_left(last_line)
+  _ = connection.wait_for_more_input_or(seat.news(), time_left, () => seat.has_output())
+  if connection.buffered().has('\n') { return true }
+
+  // A game may have started during the wait. None can between here and the seat being given up.
+  if seat.time_left(last_line) <= 0s { fail listener.EndReason.idle }
+  false
 }
 
 // Players are people, who mistype, so a bad line gets advice and doesn't end the connection.
