@@ -216,6 +216,46 @@ test "scan shows where a line goes wrong" with scenarios {
   })
 }
 
+test "any apostrophe will do, and emoji and zero-width spaces are ignored" with scenarios {
+  line = "the miller's goat fell in the moat"
+  with_server(() => {
+    _ = receive("ann")
+    for mark in "\u{2018}\u{2019}\u{201b}`\u{b4}\u{2bc}\u{2032}\u{ff07}".chars {
+      expect send("ann", "scan {line.replace("'", "{mark}")}\n").starts_with("That scans.\n")
+    }
+
+    for typed in [
+      "\u{200b}scan {line}",
+      "scan \u{200b}{line}",
+      "scan {line}\u{2764}\u{fe0f}",
+      "scan {line} \u{2764}\u{fe0f}",
+      "scan {line} \u{1f468}\u{200d}\u{1f469}\u{200d}\u{1f467}",
+    ] {
+      expect send("ann", "{typed}\n").starts_with("That scans.\n")
+    }
+
+    start_game()
+    expect send("bob", "say the queen then tumbled in the glade ❤️\n")
+      .starts_with("Bob says line 1: The queen then tumbled in the glade...\n")
+  })
+}
+
+test "other letters and digits aren't ignored, and nothing is in a name" with scenarios {
+  with_server(() => {
+    _ = receive("ann")
+    expect send("ann", "scan the miller's göat fell in the moat\n")
+      .starts_with("! No card fits at \"göat\".")
+    expect send("ann", "scan the miller's goat fell in the moat 7\n")
+      .starts_with("! No card fits at \"7\".")
+    for command in ["join", "join Ann", "rename", "dismiss"] {
+      for name in ["Ann❤️", "Ann\u{200b}", "Ann\u{2bc}"] {
+        expect send("ann", "{command} {name}\n")
+          == "! A name is 1 to 16 letters (a to z) or digits.\n"
+      }
+    }
+  })
+}
+
 // With this seed, Bob wants the queen in the glade, and the snail married to the king.
 test "two players sing a ballad, and it's read back with its winner" with scenarios {
   with_server(() => {
