@@ -26,7 +26,12 @@
 
 ## Other rules
 - A name is 1 to 16 ASCII letters or digits. Case is ignored in names, commands and lines, and so
-  are punctuation and symbols in a line.
+  are punctuation and symbols in a line, though they separate words.
+- In a line, an apostrophe is dropped, and so are U+0060, U+00B4, U+02BC, U+2018, U+2019, U+201B,
+  U+2032 and U+FF07, which look like one.
+- Anywhere in a `scan`, `say` or `answer`, an emoji counts as a space, even one that shows a digit or
+  a letter, as a keycap does. Emoji's joiners, selectors and tags are dropped, and so is a zero-width
+  space. Other letters and digits are never ignored, and nothing is ignored in a name.
 - The default room is Tavern. Nobody can join a room while its game is under way. Between games
   anyone can, and may `start`, since rooms have no passwords.
 - The order of play is random. After a game, its players stay in the room and can start another.

@@ -153,9 +153,12 @@ pub fn all_cards() -> List<Card> {
 
 pub data UnknownWord { word: Text }
 
+// The marks that keyboards give for an apostrophe.
+const apostrophes = "'`\u{b4}\u{2bc}\u{2018}\u{2019}\u{201b}\u{2032}\u{ff07}"
+
 // Punctuation separates words, but for an apostrophe, which is dropped.
 fn plain_words(text: Str) -> List<Text> {
-  plain = text.lower_ascii().replace("’", "").replace("'", "")
+  plain = unicode.split_where(text, char => apostrophes.chars.has(char)).join("").lower_ascii()
   unicode
     .split_where(plain, char => char.is_space() or unicode.is_punctuation_or_symbol(char))
     .filter(word => word != "")

@@ -2,6 +2,7 @@
 
 import ./advice
 import ./cards
+import ./emoji
 import ./line { Line }
 import ./prose { capitalized }
 
@@ -42,7 +43,11 @@ pub data Misuse { advice: Text }
 
 pub fn parse(typed: [u8]) -> Command {
   text = typed.utf8_lossy().lower_ascii()
-  words = text.words().list()
+  plain = emoji.removed_from(text)
+
+  // Emoji are only ignored in a command that has a line, so a name can't have any.
+  has_line = plain.words().first() is some("say" | "answer" | "scan")
+  words = (if has_line { plain } else { text }).words().list()
   match words {
     [] => :blank
     ["join", player] => :join(parse_name(player), default_room)
