@@ -170,6 +170,26 @@ test "a game ends after its rounds, and another can begin" with scenarios {
   })
 }
 
+test "with a seed, a hint doesn't change the next game's deal" with scenarios {
+  with_server(() => {
+    deals = [("plain", ""), ("hinted", "hint\n")].map(((room, question)) => {
+      (ann, bob) = ("ann {room}", "bob {room}")
+      _ = send(ann, "join ann {room}\n")
+      _ = send(bob, "join bob {room}\nstart\n")
+      _ = send(ann, question)
+      for turn in 0..11 {
+        _ = send(if turn % 2 == 0 { bob } else { ann }, "pass\n")
+      }
+
+      _ = receive(ann)
+      (send(ann, "start\n"), receive(bob))
+    })
+
+    expect deals[0].0.contains("  [ ] the snail is in the moat\n  [ ] the king holds the ring\n")
+    expect deals[1] == deals[0]
+  })
+}
+
 test "a game ends when only one player is left" with scenarios {
   with_server(() => {
     start_game()
