@@ -249,6 +249,17 @@ pub fn Room.handle(edit self, id: PlayerId, request: Request, now: MonotonicTime
   // A rename leaves a running clock as it was.
   claim if request is :rename(_) and (old self).is_wound() { @clock == old @clock }
 
+  // Only a start changes what later games deal, and no request draws the numbers that bards use.
+  claim if request is not :start { identical(@rng, old @rng) }
+  claim identical(@bard_rng, old @bard_rng)
+
+  // A hint leaves alone the rest of what deals and bards go by, too.
+  claim if request is :hint {
+    identical(@game, old @game)
+      and @roster() == (old self).roster()
+      and (not (old self).is_wound() or @clock == old @clock)
+  }
+
   {
     if is_paced(request) { @check_pace(now) }
     @carry_out(id, request)
