@@ -23,6 +23,7 @@
 13. A refused `rename` changes nothing.
 14. Nothing that other people send can disconnect a player who reads 100 KB a second or more.
 15. A command that's refused for its pace changes nothing, and only its sender hears of it.
+16. Asking for a hint never changes anything that's dealt, or any bard's move.
 
 ## Other rules
 - A name is 1 to 16 ASCII letters or digits. Case is ignored in names, commands and lines, and so

@@ -52,8 +52,9 @@ data Stage { turn: Int, has_answered: Bool }
 
 pub type Room {
   name: Name,
-  rng: Rng,
-  bard_rng: Rng,  // kept apart, so that bards don't change what's dealt or hinted
+  rng: Rng,  // for deals alone, so that bards and hints don't change what's dealt
+  bard_rng: Rng,
+  hint_rng: Rng,
   turn_time: Duration,
   allowance: Bucket,  // the room's and not a player's, or leaving and joining would renew it
   members: List<Member> = [],  // in the order that they came
@@ -78,6 +79,7 @@ pub fn Room.new(name: Name, seed: i128, turn_time: Duration, now: MonotonicTime)
     name,
     rng: random.new(seed),
     bard_rng: random.stream(seed, 1),
+    hint_rng: random.stream(seed, 2),
     turn_time,
     allowance: Bucket.full(pace, now),
     idle_since: now,
@@ -377,7 +379,8 @@ fn Room.give_hint(edit self, id: PlayerId) {
   hand = game.player(id).hand
   may_answer = not (game.is_turn_of(id) and game.has_answered)
   waiting = if may_answer { game.lines_open_to(id) } else { [] }
-  @tell(id, suggestions(hand, game.ballad.village, waiting, not game.is_last_turn(), @rng.next()))
+  seed = @hint_rng.next()
+  @tell(id, suggestions(hand, game.ballad.village, waiting, not game.is_last_turn(), seed))
 }
 
 // How many numbers a hint draws depends on the hand. If it drew them from the room's generator,

@@ -344,6 +344,23 @@ test "nothing but a move changes when a bard is due, or what it chooses" {
   expect pestered.take_outbox(ann).text.cut('\n').0 == room.take_outbox(ann).text.cut('\n').0
 }
 
+test "however people ask for hints, the deals and the bards' moves are as they would have been" {
+  set_time_limit(120s)
+  var room = room_with_bards(each(0..3)), plain = copy room
+  for _ in 0..2 {
+    while room.clock?.ends is some(due) {
+      room.handle(bob_among_bards, :hint, due - 1s)
+      room.tick(due)
+      plain.tick(due)
+      expect room.take_outbox(ann) == plain.take_outbox(ann)
+      expect room.state_of_play() == plain.state_of_play()
+    }
+
+    room.handle(ann, :start, Clock.monotonic())
+    plain.handle(ann, :start, Clock.monotonic())
+  }
+}
+
 test "a bard's hand and ending leave no trace in the next bard's draw" {
   var room = room_with_bards(0), rng = random.new(0)
   while room.game is some(game) {
