@@ -369,6 +369,17 @@ fn Room.answer(edit self, id: PlayerId, number: Int, line: Line) {
 }
 
 fn Room.pass(edit self, id: PlayerId) {
+  // If the game goes on, everyone hears of it, and only the next player is briefed.
+  claim if succeeds and @game is some(next) {
+    every each: PlayerId {
+      told = (old self).outbox_of(each)
+        ?.with_line("{(old self).name_of(id)} passes.")
+        .with_line(heading(next))
+      @outbox_of(each)
+        == if next.current_player().id == each { told?.with_line(briefing(next)) } else { told }
+    }
+  }
+
   @current_game().pass(id)
   @tell_everyone("{@name_of(id)} passes.")
   @announce_turn()
@@ -458,13 +469,18 @@ fn Room.check_pace(self, now: MonotonicTime) {
 }
 
 // Only a command that was carried out is counted, since nobody else hears of one that's refused.
-fn Room.spend_allowance(edit self, now: MonotonicTime) { _ = @allowance.try_take(pace, now) }
+fn Room.spend_allowance(edit self, now: MonotonicTime) {
+  claim identical(self, Room { ..old self, allowance: @allowance })
+
+  _ = @allowance.try_take(pace, now)
+}
 
 // ## The turn clock
 
 fn Room.wind_clock(edit self, now: MonotonicTime) {
   claim identical(self, Room { ..old self, clock: @clock, idle_since: @idle_since })
   claim @has_wound(old @clock, now)
+  claim @idle_since == if @game is none and old @clock is not none { now } else { old @idle_since }
 
   stage = @game.map(game => Stage { turn: game.turn, has_answered: game.has_answered })
   if stage == @clock?.stage { return }

@@ -74,6 +74,12 @@ pub fn a_rename_keeps_secrets(
   proof_only(a.looks_like(b, viewer))
 }
 
+// All that a move may change. In particular, it uses none of the room's allowance.
+spec fn Room.has_only_played_since(self, before: Room) -> Bool {
+  idle_since = if @game is none { @idle_since } else { before.idle_since }
+  identical(self, Room { ..before, members: @members, game: @game, clock: @clock, idle_since })
+}
+
 // Makes a move as a player's connection would.
 fn Room.make(edit self, id: PlayerId, move: Move, now: MonotonicTime) {
   // The room's game changes just as the game's own rules say, and is put away when it's over.
@@ -84,7 +90,7 @@ fn Room.make(edit self, id: PlayerId, move: Move, now: MonotonicTime) {
     }
   }
 
-  claim identical(self, Room { ..old self, members: @members, game: @game, clock: @clock })
+  claim @has_only_played_since(old self)
 
   claim if old @game is not none { @has_wound(old @clock, now) }
 
@@ -309,7 +315,7 @@ pub fn the_clock_keeps_secrets(
 fn Room.run_out_of_time(edit self, viewer: PlayerId, now: MonotonicTime) {
   proved require @clock is some(clock) and now >= clock.ends
   proved require @game is some(game) and not game.is_bards_turn()
-  claim identical(self, Room { ..old self, members: @members, game: @game, clock: @clock })
+  claim @has_only_played_since(old self)
   claim @has_wound(old @clock, now) and @roster() == (old self).roster()
   claim if old @game is some(game)
       and game.outcome_of(game.current_player().id, :pass) returns :made(next)
@@ -324,7 +330,23 @@ fn Room.run_out_of_time(edit self, viewer: PlayerId, now: MonotonicTime) {
         == if next.current_player().id == viewer { told?.with_line(briefing(next)) } else { told }
   }
 
+  before = @playing()
+  id = before.current_player().id
+  outcome = before.outcome_of(id, :pass)
+  who = @name_of(id)
+  (first, second) = ("{who} is out of time.", "{who} passes.")
+  spec heard = @outbox_of(viewer)?.with_line(first).with_line(second)
   @tick(now)
+  if outcome is :made(after) and not after.is_over() {
+    prove identical(@game, some(after))
+    title = heading(after)
+    if after.current_player().id == viewer {
+      mine = briefing(after)
+      prove @outbox_of(viewer) == heard?.with_line(title).with_line(mine)
+    } else {
+      prove @outbox_of(viewer) == heard?.with_line(title)
+    }
+  }
 }
 
 // When a bard is due, the room takes one number for its ties, and then does exactly what it would
