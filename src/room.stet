@@ -1,5 +1,5 @@
 // A room of players, and what each of them has yet to be sent. Nothing here waits or uses a port.
-part room_secrecy
+part room_pace, room_secrecy
 
 import random { Rng }
 import rate_limit { Bucket, BucketLimit }
@@ -260,6 +260,11 @@ pub fn Room.handle(edit self, id: PlayerId, request: Request, now: MonotonicTime
     identical(@game, old @game)
       and @roster() == (old self).roster()
       and (not (old self).is_wound() or @clock == old @clock)
+  }
+
+  // Moves and questions use none of the allowance.
+  claim if request is not :rename(_) | :invite | :dismiss(_) | :start {
+    identical(@allowance, old @allowance)
   }
 
   {

@@ -74,7 +74,7 @@ pub fn a_rename_keeps_secrets(
   proof_only(a.looks_like(b, viewer))
 }
 
-// All that a move may change. In particular, it uses none of the room's allowance.
+// All that a move may change.
 spec fn Room.has_only_played_since(self, before: Room) -> Bool {
   idle_since = if @game is none { @idle_since } else { before.idle_since }
   identical(self, Room { ..before, members: @members, game: @game, clock: @clock, idle_since })
