@@ -91,6 +91,7 @@ fn Room.make(edit self, id: PlayerId, move: Move, now: MonotonicTime) {
   }
 
   claim @has_only_played_since(old self)
+  claim move is :leave or @roster() == (old self).roster()
 
   claim if old @game is not none { @has_wound(old @clock, now) }
 

@@ -87,8 +87,8 @@ fn play(edit connection: listener.Connection, seat: Seat) {
   }
 }
 
-// Returns whether a whole line has arrived. It gives up whenever there's news or more input, so
-// that a line which is never finished holds nothing up.
+// Returns whether a whole line has arrived, or fails if the player has been silent for too long. It
+// returns whenever there's news or more input, so that an unfinished line holds nothing up.
 fn wait_for_line(
   edit connection: listener.Connection,
   seat: Seat,
