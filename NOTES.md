@@ -91,7 +91,6 @@
   Other ties are drawn at random.
 - Each move of a bard's comes one to three seconds after the game's previous move, or its start.
   Leaving in your own turn counts as a move, and no other command hurries or delays a bard. It never
-  runs out of time.
-- A server that's overloaded on purpose may be late with its bards.
+  runs out of time. On a server that's overloaded on purpose, though, it may be late.
 - With 200 rooms playing, each of one person and five bards, a `look` is answered within a quarter
   of a second.
