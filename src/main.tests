@@ -7,18 +7,33 @@ import ./fixtures { read_line }
 import ./view
 import ./village { Village }
 
-const welcome = "Welcome to The Couplet Comes True. Type join NAME to sit down, or help.\n"
+pub const welcome = "Welcome to The Couplet Comes True. Type join NAME to sit down, or help.\n"
 
-fn with_server(scenario: fn()) {
-  scenarios.run(main, settings: ["--listen", "127.0.0.1:8090", "--seed", "1"], scenario)
+// With no turn time, the server uses its default.
+pub fn with_server(seed: Int = 1, turn_time: Duration? = none, scenario: fn()) {
+  var settings: List<Text> = ["--listen", "127.0.0.1:8090", "--seed", "{seed}"]
+  if turn_time is some(time) { settings.append(["--turn-time", "{time}"]) }
+  scenarios.run(main, settings: settings, scenario)
 }
 
-// Sends text on the named connection, which stays open, and returns what arrives within a second.
-fn send(connection: Str, text: Str) -> Text {
-  write_bytes(connection, text, 1s).bytes().utf8_lossy()
+// Sends text on the named connection, which stays open, and returns what arrives in the time given.
+pub fn send(connection: Str, text: Str, patience: Duration = 1s) -> Text {
+  write_bytes(connection, text, patience).bytes().utf8_lossy()
 }
 
-fn receive(connection: Str) -> Text { send(connection, "") }
+pub fn receive(connection: Str, patience: Duration = 1s) -> Text { send(connection, "", patience) }
+
+// Returns all that arrives until the server closes the connection.
+pub fn send_and_hear_out(connection: Str, text: Str) -> Text {
+  write_bytes_until(connection, text, 5s, reply => reply.is_closed()).bytes().utf8_lossy()
+}
+
+// Starts a game, and reads all that's been sent. With seed 1, Bob opens.
+pub fn start_game() {
+  _ = send("ann", "join ann\n")
+  _ = send("bob", "join bob\nstart\n")
+  expect receive("ann").contains("== Round 1 of 5: Bob's turn ==")
+}
 
 test "players hear who comes and goes in their own room" with scenarios {
   with_server(() => {
@@ -89,13 +104,6 @@ test "a shutdown tells the players, and doesn't wait for them" with scenarios {
   })
 }
 
-// Starts a game, and reads all that's been sent. With this seed, Bob opens.
-fn start_game() {
-  _ = send("ann", "join ann\n")
-  _ = send("bob", "join bob\nstart\n")
-  expect receive("ann").contains("== Round 1 of 5: Bob's turn ==")
-}
-
 test "a shutdown doesn't say that a player has left, or read out a verdict" with scenarios {
   with_server(() => {
     start_game()
@@ -132,7 +140,7 @@ test "whatever players are doing, a shutdown tells them only that it's closing" 
     (_, heard) = tasks.all(send_sigterm, () => tasks.map_index(players.size, at => {
       (name, activity) = players[at]
       wait(100ms * (at + 1))
-      write_bytes_until(name, activity.during, 5s, reply => reply.is_closed()).bytes().utf8_lossy()
+      send_and_hear_out(name, activity.during)
     }))
 
     for text in heard {
@@ -408,8 +416,7 @@ test "a slow player is warned and then passed, however much they look around" wi
 }
 
 test "--turn-time sets the clock, and a short turn has no warning" with scenarios {
-  settings: List<Text> = ["--listen", "127.0.0.1:8090", "--seed", "1", "--turn-time", "20s"]
-  scenarios.run(main, settings: settings, () => {
+  with_server(turn_time: 20s, () => {
     start_game()
     wait(15s)
     expect receive("bob") == ""
@@ -426,7 +433,7 @@ test "every room's clock runs out on time, however many are due at once" with sc
     })
 
     wait(182s)
-    heard = tasks.map_index(10, room => write_bytes("ann{room}", "", 10ms).bytes().utf8_lossy())
+    heard = tasks.map_index(10, room => receive("ann{room}", 10ms))
     expect heard.all(text => text.contains("Bob is out of time.\n"))
   })
 }
@@ -589,22 +596,14 @@ test "however joins and invitations race, people get the seats first" with scena
 
 // Ann sits down, invites Lark and starts a game. The scenario is given all that she has heard.
 fn with_lark(seed: Int, turn_time: Duration, scenario: fn(Text)) {
-  settings: List<Text> = [
-    "--listen",
-    "127.0.0.1:8090",
-    "--seed",
-    "{seed}",
-    "--turn-time",
-    "{turn_time}",
-  ]
-  scenarios.run(main, settings: settings, () => scenario(send("ann", "join ann\ninvite\nstart\n")))
+  with_server(seed, turn_time, () => scenario(send("ann", "join ann\ninvite\nstart\n")))
 }
 
 // Returns Lark's next move, having checked that it comes one to three seconds after the last move.
 // A read ends 100 ms after its text arrives, so that's as true of the ends of two reads.
 fn larks_move() -> Text {
   since = checkpoint()
-  heard = write_bytes("ann", "", 5s).bytes().utf8_lossy()
+  heard = receive("ann", 5s)
   expect 1000 <= checkpoint().at - since.at <= 3000
   heard
 }
@@ -693,7 +692,7 @@ test "a bard keeps its pace amid other commands, whenever its turn begins" with 
     _ = send("ann", "say the coat fell in the famous moat\n")
     for move in ["Lark answers", "Lark says"] {
       since = checkpoint()
-      while not write_bytes("ann", chatter, 100ms).bytes().contains(move) {
+      while not send("ann", chatter, 100ms).contains(move) {
         expect checkpoint().at - since.at <= 3000
       }
 
@@ -710,12 +709,9 @@ test "no bard moves during a shutdown, so none can bring on a verdict" with scen
     }
 
     // Lark has the last word, and Ann's half-typed command holds the shutdown open.
-    _ = write_bytes("ann", "lin", 10ms)
-    (_, reply) = tasks.all(send_sigterm, () => {
-      write_bytes_until("ann", "", 5s, reply => reply.is_closed())
-    })
-
-    expect reply.bytes().utf8_lossy() == "! The server is closing.\n"
+    _ = send("ann", "lin", 10ms)
+    (_, heard) = tasks.all(send_sigterm, () => send_and_hear_out("ann", ""))
+    expect heard == "! The server is closing.\n"
   })
 }
 
@@ -818,8 +814,7 @@ test "a new name is used from then on, and lines keep the name they were signed 
 }
 
 test "a rename doesn't restart the clock, and its player leaves under the new name" with scenarios {
-  settings: List<Text> = ["--listen", "127.0.0.1:8090", "--seed", "1", "--turn-time", "5s"]
-  scenarios.run(main, settings: settings, () => {
+  with_server(turn_time: 5s, () => {
     _ = send("ann", "join Ann\n")
     _ = send("bob", "join Bob\n")
     start = checkpoint()
@@ -827,7 +822,7 @@ test "a rename doesn't restart the clock, and its player leaves under the new na
     wait(3s)
     _ = send("bob", "rename Rob\n")
     expect receive("ann").ends_with("Bob is now called Rob.\n")
-    expect write_bytes("ann", "", 10s).bytes().starts_with("Rob is out of time.\n")
+    expect receive("ann", 10s).starts_with("Rob is out of time.\n")
     expect 5000 <= checkpoint().at - start.at <= 7000
 
     _ = send("bob", "quit\n")
@@ -902,8 +897,7 @@ test "a person who is silent for 30 minutes between games gives up their seat" w
 }
 
 test "silence doesn't count during a game, and starts again when it ends" with scenarios {
-  settings: List<Text> = ["--listen", "127.0.0.1:8090", "--seed", "1", "--turn-time", "1h"]
-  scenarios.run(main, settings: settings, () => {
+  with_server(turn_time: 1h, () => {
     start_game()
     wait(45m)
     for name in ["ann", "bob"] { expect_still_here(name) }
