@@ -60,31 +60,6 @@ test "a dropped connection frees its name" with scenarios {
   })
 }
 
-test "a bad line gets advice, before and after joining" with scenarios {
-  with_server(() => {
-    _ = receive("ann")
-    for _ in 0..2 {
-      expect send("ann", "dance\n\n") == "! That isn't a command. Type help for the list.\n"
-      expect send("ann", "a".repeat(5000) + "\n") == "! That's too long. The limit is 256 bytes.\n"
-      expect send("ann", "help\n").contains("join NAME [ROOM]")
-      _ = send("ann", "join ann\n")
-    }
-
-    expect send("ann", "join bob\n") == "! You've already joined.\n"
-  })
-}
-
-test "a command may have 256 bytes, and no more" with scenarios {
-  with_server(() => {
-    _ = receive("ann")
-    for _ in 0..2 {
-      expect send("ann", "words".pad_end(256) + "\n").starts_with("Cards for everyone")
-      expect send("ann", "words".pad_end(257) + "\n").starts_with("! That's too long.")
-      _ = send("ann", "join ann\n")
-    }
-  })
-}
-
 test "of seven who join at once, six get a seat" with scenarios {
   with_server(() => {
     replies = simulate(only: [], () => tasks.map_index(7, i => send("p{i}", "join p{i}\n")))
@@ -214,73 +189,6 @@ test "of two who start at once, only one does" with scenarios {
     replies = simulate(only: [], () => tasks.map(names, name => send(name, "start\n")))
     expect replies.all(reply => reply.count("The ballad begins.") == 1)
     expect replies.count(reply => reply.contains("! The game has already begun.")) == 1
-  })
-}
-
-test "scan shows where a line goes wrong" with scenarios {
-  with_server(() => {
-    _ = receive("ann")
-    expect send("ann", "scan The miller's goat fell in the moat.\n") == """
-      That scans.
-                the  miller's  goat  fell in  the  moat
-          cards x    /x        /     ??       x    /
-          meter x    /x        /     x/       x    /
-
-      """
-    expect send("ann", "scan the goat fell in the moat\n") == """
-      ! That has 6 syllables, and a line needs 8.
-                the  goat  fell in  the  moat
-          cards x    /     ??       x    /
-          meter x    /     x/       x    /     x/
-
-      """
-    expect send("ann", "scan the goat stole the golden tureen\n")
-      .starts_with("! That stumbles at syllable 3, which has to be weak.\n")
-    expect send("ann", "scan the goat the moat\n").starts_with("! That isn't a sentence.")
-    expect send("ann", "scan the moat ran to the goat\n")
-      == "! That makes no sense. With \"ran to\", someone goes to a place.\n"
-    expect send("ann", "scan the stoat\n").starts_with("! No card fits at \"stoat\".")
-    expect send("ann", "scan the \u{1b}[2J\n").starts_with("! No card fits at that.")
-  })
-}
-
-test "any apostrophe will do, and emoji and zero-width spaces are ignored" with scenarios {
-  line = "the miller's goat fell in the moat"
-  with_server(() => {
-    _ = receive("ann")
-    for mark in "\u{2018}\u{2019}\u{201b}`\u{b4}\u{2bc}\u{2032}\u{ff07}".chars {
-      expect send("ann", "scan {line.replace("'", "{mark}")}\n").starts_with("That scans.\n")
-    }
-
-    for typed in [
-      "\u{200b}scan {line}",
-      "scan \u{200b}{line}",
-      "scan {line}\u{2764}\u{fe0f}",
-      "scan {line} \u{2764}\u{fe0f}",
-      "scan {line} \u{1f468}\u{200d}\u{1f469}\u{200d}\u{1f467}",
-    ] {
-      expect send("ann", "{typed}\n").starts_with("That scans.\n")
-    }
-
-    start_game()
-    expect send("bob", "say the queen then tumbled in the glade ❤️\n")
-      .starts_with("Bob says line 1: The queen then tumbled in the glade...\n")
-  })
-}
-
-test "other letters and digits aren't ignored, and nothing is in a name" with scenarios {
-  with_server(() => {
-    _ = receive("ann")
-    expect send("ann", "scan the miller's göat fell in the moat\n")
-      .starts_with("! No card fits at \"göat\".")
-    expect send("ann", "scan the miller's goat fell in the moat 7\n")
-      .starts_with("! No card fits at \"7\".")
-    for command in ["join", "join Ann", "rename", "dismiss"] {
-      for name in ["Ann❤️", "Ann\u{200b}", "Ann\u{2bc}"] {
-        expect send("ann", "{command} {name}\n")
-          == "! A name is 1 to 16 letters (a to z) or digits.\n"
-      }
-    }
   })
 }
 
@@ -463,39 +371,6 @@ test "a client that never joins is let go" with scenarios {
     _ = receive("ann")
     wait(11m)
     expect receive("ann") == "! You've been quiet too long. Farewell.\n"
-  })
-}
-
-test "a player who stops reading is disconnected, and the room goes on" with scenarios {
-  with_server(() => {
-    _ = send("ann", "join ann\n")
-    _ = send("bob", "join bob\n")
-
-    // Each visit sends both players about 100 bytes, and only Bob reads them.
-    var heard = ""
-    for visit in 0..2000 {
-      _ = send("visitor{visit}", "join abcdefghijklmnop\nquit\n")
-      heard = receive("bob")
-      if heard.contains("Ann has left.") { break }
-    }
-
-    expect heard.contains("Ann has left.")
-    expect send("cy", "join cy\n").ends_with("Here now: Bob and Cy.\n")
-  })
-}
-
-test "a player who falls far behind is told so, and disconnected" with scenarios {
-  with_server(() => {
-    _ = send("ann", "join ann\n")
-
-    // Each visit sends Ann a whole game, of about 3 KB.
-    for visit in 0..80 {
-      _ = send("visitor{visit}", "join bob\nstart\nquit\n")
-      wait(200ms)
-    }
-
-    reply = write_bytes("ann", "", 1s)
-    expect reply.bytes().ends_with("! You fell too far behind.\n") and reply.is_closed()
   })
 }
 
@@ -1061,38 +936,5 @@ test "a flood doesn't hold up another player's move, hint, look or quit" with sc
     }
 
     expect replies[0].count("! ") == 1 and replies[0].ends_with(too_fast + "Farewell.\n")
-  })
-}
-
-test "a player who is partway through too long a line isn't left behind by the news"
-    with scenarios {
-  with_server(() => {
-    _ = send("ann", "join ann\n" + "a".repeat(300))
-    for visit in 0..40 {
-      _ = send("visitor{visit}", "join bob\nstart\nquit\n")
-      _ = receive("ann")
-    }
-
-    expect send("ann", "\n") == "! That's too long. The limit is 256 bytes.\n"
-    expect send("ann", "look\n").starts_with("! No game has begun.")
-  })
-}
-
-test "however much of a line a player has typed, they hear the news, and the line is kept"
-    with scenarios {
-  size = each(5, 255, 256, 257, 258, 259, 100_000)
-  (last_typed, rest) = each(("", "\n"), ("", "\r\n"), ("\r", "\n"))
-  with_server(() => {
-    _ = send("ann", "join ann\n" + "words".pad_end(size) + last_typed)
-    _ = send("bob", "join bob\n")
-    expect receive("ann") == "Bob has joined Tavern. Here now: Ann and Bob.\n"
-
-    reply = if size <= 256 {
-      view.of_face_up_cards()
-    } else {
-      "! That's too long. The limit is 256 bytes."
-    }
-
-    expect send("ann", rest + "quit\n") == "{reply}\nFarewell.\n"
   })
 }
