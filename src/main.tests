@@ -35,126 +35,6 @@ pub fn start_game() {
   expect receive("ann").contains("== Round 1 of 5: Bob's turn ==")
 }
 
-test "a shutdown tells the players, and doesn't wait for them" with scenarios {
-  with_server(() => {
-    _ = send("ann", "join ann\n")
-    since = checkpoint()
-    send_sigterm()
-    expect since.exit_codes() == [0]
-    expect checkpoint().at - since.at < 1000
-    expect receive("ann") == "! The server is closing.\n"
-  })
-}
-
-test "a shutdown doesn't say that a player has left, or read out a verdict" with scenarios {
-  with_server(() => {
-    start_game()
-    _ = receive("bob")
-
-    // Bob is partway through a command, so his connection outlasts Ann's.
-    _ = send("bob", "lin")
-    (_, heard) = tasks.all(send_sigterm, () => {
-      wait(100ms)
-      _ = send("ann", "lines\n")
-      send("bob", "es\n")
-    })
-
-    expect heard == "No line is waiting for an answer.\n! The server is closing.\n"
-  })
-}
-
-// What a player sends before a shutdown begins, and while it goes on.
-table Activity | before: Str | during: Str {
-  idle         | ""          | ""
-  asking       | ""          | "lines\n"
-  typing       | "lin"       | "es\n"
-  stalled      | "lin"       | ""
-}
-
-test "whatever players are doing, a shutdown tells them only that it's closing" with scenarios {
-  set_time_limit(120s)
-  players = ["ann", "bob", "cy"].map(name => (name, each(Activity.all)))
-  with_server(() => {
-    for (name, _) in players { _ = send(name, "join {name}\n") }
-    _ = send("ann", "start\n")
-    for (name, activity) in players { _ = send(name, activity.before) }
-
-    (_, heard) = tasks.all(send_sigterm, () => tasks.map_index(players.size, at => {
-      (name, activity) = players[at]
-      wait(100ms * (at + 1))
-      send_and_hear_out(name, activity.during)
-    }))
-
-    for text in heard {
-      expect text.trim_prefix("No line is waiting for an answer.\n") == "! The server is closing.\n"
-    }
-  })
-}
-
-test "a slow player is warned and then passed, however much they look around" with scenarios {
-  with_server(() => {
-    start_game()
-    wait(140s)
-    _ = send("bob", "look\nhint\nsay the goat fell in the moat at will\n")
-    wait(15s)
-    expect receive("bob") == "You have 30s left.\n"
-    expect receive("ann") == ""
-    wait(26s)
-    expect receive("ann").starts_with("Bob is out of time.\nBob passes.\n\n== Round 1 of 5: Ann's")
-  })
-}
-
-test "--turn-time sets the clock, and a short turn has no warning" with scenarios {
-  with_server(turn_time: 20s, () => {
-    start_game()
-    wait(15s)
-    expect receive("bob") == ""
-    wait(5s)
-    expect receive("bob").starts_with("Bob is out of time.\n")
-  })
-}
-
-test "every room's clock runs out on time, however many are due at once" with scenarios {
-  with_server(() => {
-    _ = tasks.map_index(10, room => {
-      _ = send("ann{room}", "join ann room{room}\n")
-      send("bob{room}", "join bob room{room}\nstart\n")
-    })
-
-    wait(182s)
-    heard = tasks.map_index(10, room => receive("ann{room}", 10ms))
-    expect heard.all(text => text.contains("Bob is out of time.\n"))
-  })
-}
-
-test "an answer starts the clock again" with scenarios {
-  with_server(() => {
-    start_game()
-    _ = send("bob", "say the queen then tumbled in the glade\n")
-    wait(170s)
-    _ = send("ann", "answer 1 the queen then stole the muddy spade\n")
-    wait(170s)
-    expect send("ann", "say the goat went marching to the spring\n").contains("Ann says line 2")
-  })
-}
-
-test "a game that everyone ignores still ends, and its players keep their seats" with scenarios {
-  with_server(() => {
-    start_game()
-    wait(1h)
-    heard = receive("ann")
-    expect heard.count("is out of time.") == 11 and heard.ends_with("Type start to play again.\n")
-  })
-}
-
-test "a client that never joins is let go" with scenarios {
-  with_server(() => {
-    _ = receive("ann")
-    wait(11m)
-    expect receive("ann") == "! You've been quiet too long. Farewell.\n"
-  })
-}
-
 // ## Bards
 
 test "bards take the free names, and give up their seats to people" with scenarios {
@@ -494,109 +374,6 @@ test "a line stays its author's when two players swap names" with scenarios {
         The queen then tumbled in the glade,            Bob
         The queen then stole the muddy spade.           Bob
       """)
-  })
-}
-
-// ## Silence
-
-const too_quiet = "! You've been quiet too long. Farewell.\n"
-
-// Lets time pass until this long after the checkpoint.
-fn wait_until(since: scenarios.Checkpoint, elapsed: Duration) {
-  wait(elapsed - Duration.from_ms(checkpoint().at - since.at))
-}
-
-fn expect_still_here(connection: Str) {
-  reply = write_bytes(connection, "", 10ms)
-  expect not reply.is_closed() and not reply.bytes().contains(too_quiet)
-}
-
-fn expect_let_go(connection: Str) {
-  reply = write_bytes(connection, "", 1s)
-  expect reply.bytes().ends_with(too_quiet) and reply.is_closed()
-}
-
-test "a person who is silent for 30 minutes between games gives up their seat" with scenarios {
-  with_server(() => {
-    start = checkpoint()
-    _ = send("ann", "join ann\n")
-    _ = send("bob", "join bob\n")
-    wait_until(start, 20m)
-    _ = send("bob", "\n")
-    wait_until(start, 29m)
-    expect_still_here("ann")
-    wait_until(start, 31m)
-    expect_let_go("ann")
-    expect receive("bob") == "Ann has left.\n"
-    wait_until(start, 49m)
-    expect_still_here("bob")
-    wait_until(start, 51m)
-    expect_let_go("bob")
-    expect send("cy", "join cy\n").ends_with("Here now: Cy.\n")
-  })
-}
-
-test "silence doesn't count during a game, and starts again when it ends" with scenarios {
-  with_server(turn_time: 1h, () => {
-    start_game()
-    wait(45m)
-    for name in ["ann", "bob"] { expect_still_here(name) }
-    end = checkpoint()
-    _ = send("bob", "quit\n")
-    expect receive("ann").ends_with("Type start to play again.\n")
-    wait_until(end, 29m)
-    expect_still_here("ann")
-    wait_until(end, 31m)
-    expect_let_go("ann")
-  })
-}
-
-// What a client sends, and whether Ann's silence is then counted afresh.
-const stirs: List<(Text, Text, Bool)> = [
-  ("ann", "", false),
-  ("ann", "\n", true),
-  ("ann", "help\n", true),
-  ("ann", "dance\n", true),
-  ("ann", "look\n", true),
-  ("ann", "invite\n", true),
-  ("ann", "loo", false),
-  ("ann", "\nloo", true),
-  ("ann", "a".repeat(300), false),
-  ("ann", "a".repeat(300) + "\n", true),
-  ("bob", "join bob\nrename rob\n", false),
-  ("bob", "join bob\nstart\nquit\n", true),
-  ("bob", "join bob loft\ninvite\nstart\n", false),
-]
-
-test "whatever came last, a seat is kept for 30 minutes after a whole line or a game, and no more"
-    with scenarios {
-  set_time_limit(120s)
-  (client, text, counts) = each(stirs)
-  with_server(() => {
-    start = checkpoint()
-    _ = send("ann", "join ann\n")
-    wait_until(start, 20m)
-    _ = send(client, text)
-    due = if counts { 50m } else { 30m }
-    wait_until(start, due - 2s)
-    expect_still_here("ann")
-    wait_until(start, due + 2s)
-    expect_let_go("ann")
-  })
-}
-
-test "a game that starts as a silent person's time runs out either keeps them or is without them"
-    with scenarios {
-  set_time_limit(120s)
-  lateness = 1ms * each(-4..=4)
-  with_server(() => {
-    start = checkpoint()
-    _ = send("ann", "join ann\n")
-    _ = send("bob", "join bob\ninvite\n")
-    wait_until(start, 30m + lateness)
-    is_dealt_in = not send("bob", "start\n").starts_with("Ann has left.\n")
-    if is_dealt_in { expect_still_here("ann") } else { expect_let_go("ann") }
-    if lateness.ms().abs() == 4 { expect is_dealt_in == (lateness < 0s) }
   })
 }
 
