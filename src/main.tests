@@ -1,6 +1,6 @@
-// The helpers for the tests in scenes/. Those run the real main on a simulated network and clock,
-// so a wait takes no time and a race can be repeated.
-import server/scenarios { write_bytes, write_bytes_until }
+// Tests of how the server starts, and the helpers for those in scenes/. All of them run the real
+// main on a simulated network and clock, so a wait takes no time and a race can be repeated.
+import server/scenarios { run_command, write_bytes, write_bytes_until }
 
 pub const welcome = "Welcome to The Couplet Comes True. Type join NAME to sit down, or help.\n"
 
@@ -28,4 +28,18 @@ pub fn start_game() {
   _ = send("ann", "join ann\n")
   _ = send("bob", "join bob\nstart\n")
   expect receive("ann").contains("== Round 1 of 5: Bob's turn ==")
+}
+
+// ## Starting the server
+
+test "a turn time of under a second is a bad option" with scenarios {
+  scenarios.run(main, autostart: false, () => {
+    outcome = run_command("--listen 127.0.0.1:8090 --turn-time 500ms")
+    expect outcome.exit_code == 2
+    expect outcome.stderr.contains("error: --turn-time must be at least 1s")
+  })
+}
+
+test "the server fails if its port is in use" with scenarios {
+  with_server(() => { expect run_command("--listen 127.0.0.1:8090").exit_code == 1 })
 }

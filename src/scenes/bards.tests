@@ -112,6 +112,14 @@ test "however joins and invitations race, people get the seats first" with scena
 
 // ## Playing
 
+test "a seed settles which of its best lines a bard says" with scenarios {
+  with_lark(1, 3m, _ => {
+    expect larks_move().starts_with("Lark says line 1: The queen pursued the spade at will...\n")
+    _ = send("ann", "pass\n")
+    expect larks_move().starts_with("Lark says line 2: The queen then tumbled in the glade...\n")
+  })
+}
+
 test "a bard answers and then says a line, but won't answer to its own loss" with scenarios {
   with_lark(5, 3m, deal => {
     expect deal.contains("Lark (bard) has joined Tavern. Here now: Ann and Lark (bard).\n")

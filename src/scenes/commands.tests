@@ -1,5 +1,5 @@
 // How the server reads what a player types.
-import server/scenarios
+import server/scenarios { write_bytes }
 import ../main { receive, send, start_game, with_server }
 
 test "a bad line gets advice, before and after joining" with scenarios {
@@ -13,6 +13,30 @@ test "a bad line gets advice, before and after joining" with scenarios {
     }
 
     expect send("ann", "join bob\n") == "! You've already joined.\n"
+  })
+}
+
+test "before joining, a misused command is explained, and quit ends the connection" with scenarios {
+  with_server(() => {
+    _ = receive("ann")
+    expect send("ann", "\n") == ""
+    expect send("ann", "join\njoin a b c\n") == "! Type: join NAME, or join NAME ROOM\n".repeat(2)
+    expect send("ann", "answer one\n") == "! Type: answer NUMBER LINE\n"
+    reply = write_bytes("ann", "quit\n", 1s)
+    expect reply.bytes() == "Farewell.\n" and reply.is_closed()
+  })
+}
+
+test "scan, words and help need no seat, but questions about a game need a game" with scenarios {
+  commands = ["scan the miller's goat fell in the moat\n", "words\n", "help\n"]
+  with_server(() => {
+    _ = receive("ann")
+    before = commands.map(command => send("ann", command))
+    expect before.all(reply => reply != "" and not reply.starts_with("!"))
+    _ = send("ann", "join Ann\n")
+    expect commands.map(command => send("ann", command)) == before
+    expect send("ann", "hint\nhand\nlines\nballad\npass\n")
+      == "! No game has begun. Type start when everyone is here.\n".repeat(5)
   })
 }
 

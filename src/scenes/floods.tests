@@ -93,6 +93,21 @@ test "a command that comes too fast is refused, and nobody else hears of it" wit
   })
 }
 
+test "a join is refused for a game under way, then for its pace, and only then for its name"
+    with scenarios {
+  with_server(() => {
+    _ = send("ann", "join Ann\n")
+    _ = send("bob", "join Bob\n")
+    _ = receive("third")
+    expect amid_a_flood([("third", "join Ann\n")])[0] == too_fast
+
+    wait(1s)
+    expect send("ann", "start\n").contains("The ballad begins.")
+    expect amid_a_flood([("third", "join Ann\n")])[0]
+      == "! A game is under way in that room. Try another: join NAME ROOM\n"
+  })
+}
+
 test "a flood doesn't hold up another player's move, hint, look or quit" with scenarios {
   with_server(() => {
     start_game()

@@ -155,6 +155,40 @@ test "an answer that races with its player's rival leaving is sung whole or not 
 
 // ## Hints
 
+test "a turn's prompt and its hints follow what the player may do" with scenarios {
+  with_server(() => {
+    _ = send("ann", "join Ann\n")
+    expect send("bob", "join Bob\nstart\n")
+      .ends_with("Your turn. Type say LINE, or pass. Stuck? Type hint.\n")
+    _ = send("bob", "say the queen then tumbled in the glade\n")
+    expect receive("ann")
+      .ends_with("Your turn. You may answer NUMBER LINE first. Then say LINE, or pass.\n")
+    expect send("ann", "hint\n") == """
+      You could: answer 1 The queen then stole the muddy spade
+      Or:        say The spade fell in the jail by boat
+
+      """
+    expect send("ann", "answer 1 The queen then stole the muddy spade\n")
+      .ends_with("Now say a line of your own, or pass.\n")
+    expect send("ann", "hint\n") == "You could: say The maid fell in the mill, grown pale\n"
+  })
+}
+
+test "with the last word and nothing to answer, the hint is to pass" with scenarios {
+  with_server(() => {
+    start_game()
+    for _ in 0..5 {
+      _ = send("bob", "pass\n")
+      _ = send("ann", "pass\n")
+    }
+
+    expect receive("bob")
+      .ends_with("Your turn. Finish the ballad with answer NUMBER LINE, or pass.\n")
+    expect send("bob", "hint\n") == "You could: pass\n"
+    expect send("bob", "ballad\n") == "The ballad has no couplets.\n"
+  })
+}
+
 // With this seed, Bob holds "tumbled in", and neither player holds "hurried to".
 test "out of turn, neither a refusal nor a hint gives away the current player's hand"
     with scenarios {
