@@ -1,16 +1,6 @@
 import ./ballad { SignedLine }
-import ./fixtures { ann, bob, entrants, every_line, read_line, sample_village }
+import ./fixtures { ann, bob, entrants, every_line, read_line, sample_village, village_after }
 import ./game { with_secrets }
-import ./village { Event }
-
-fn village_after(events: [Event]) -> Village {
-  var village = sample_village()
-  for event in events {
-    village = village.after(event) else panic("{event} can't happen")
-  }
-
-  village
-}
 
 const goat_with_ring = Ending { traveler: :queen, destination: :mill, fortune: :owns(:goat, :ring) }
 

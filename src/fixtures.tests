@@ -4,7 +4,7 @@ import ./game { Entrant }
 import ./hand { Hand }
 import ./identity { PlayerId }
 import ./line { Line }
-import ./village { Village }
+import ./village { Event, Village }
 
 // The ids that a room gives to the first three who sit down.
 pub const ann = PlayerId(0)
@@ -23,6 +23,16 @@ pub fn sample_village() -> Village {
     [:mill, :spring, :green, :glade, :jail, :jail],
     [:moat, :spring, :green, :glade, :jail, :mill],
   )
+}
+
+// The sample village, once these events have happened.
+pub fn village_after(events: [Event]) -> Village {
+  var village = sample_village()
+  for event in events {
+    village = village.after(event) else panic("{event} can't happen")
+  }
+
+  village
 }
 
 pub fn read_line(text: Str) -> Line { Line.of(cards.spell(text)) }

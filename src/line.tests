@@ -1,7 +1,7 @@
-fn read(text: Str) -> Line { Line.of(cards.spell(text)) }
+import ./fixtures { read_line }
 
 test "the spec's line scans, and puts the goat in the moat" {
-  line = read("the miller's goat fell in the moat")
+  line = read_line("the miller's goat fell in the moat")
   expect line.event == :fall(:goat, :moat)
   expect line.text() == "The miller's goat fell in the moat"
   expect line.last_card() == :noun(:place(:moat))
@@ -9,46 +9,46 @@ test "the spec's line scans, and puts the goat in the moat" {
 }
 
 test "each kind of verb has its event" {
-  expect read("the goat went marching to the mill").event == :go(:goat, :mill)
-  expect read("the old tureen fell in the moat").event == :roll(:tureen, :moat)
-  expect read("at dawn the king pursued the queen").event == :follow(:king, :queen)
-  expect read("the miller found the golden ring").event == :seek(:miller, :ring)
-  expect read("the maid then called the poor old snail").event == :summon(:maid, :snail)
-  expect read("the snail then stole the ale unseen").event == :grab(:snail, :ale)
-  expect read("the miller then threw down the spade").event == :drop(:miller, :spade)
-  expect read("the queen got married to the goat").event == :wed(:queen, :goat)
-  expect read("alas the queen divorced the goat").event == :jilt(:queen, :goat)
+  expect read_line("the goat went marching to the mill").event == :go(:goat, :mill)
+  expect read_line("the old tureen fell in the moat").event == :roll(:tureen, :moat)
+  expect read_line("at dawn the king pursued the queen").event == :follow(:king, :queen)
+  expect read_line("the miller found the golden ring").event == :seek(:miller, :ring)
+  expect read_line("the maid then called the poor old snail").event == :summon(:maid, :snail)
+  expect read_line("the snail then stole the ale unseen").event == :grab(:snail, :ale)
+  expect read_line("the miller then threw down the spade").event == :drop(:miller, :spade)
+  expect read_line("the queen got married to the goat").event == :wed(:queen, :goat)
+  expect read_line("alas the queen divorced the goat").event == :jilt(:queen, :goat)
 }
 
 test "the tureen and the miller fit into a line as README.md says" {
-  expect read("the king then stole the old tureen").event == :grab(:king, :tureen)
-  expect read("the poor tureen fell in the moat").event == :roll(:tureen, :moat)
-  expect read("the miller then espoused the queen").event == :wed(:miller, :queen)
-  expect read("the miller stole the old tureen").event == :grab(:miller, :tureen)
+  expect read_line("the king then stole the old tureen").event == :grab(:king, :tureen)
+  expect read_line("the poor tureen fell in the moat").event == :roll(:tureen, :moat)
+  expect read_line("the miller then espoused the queen").event == :wed(:miller, :queen)
+  expect read_line("the miller stole the old tureen").event == :grab(:miller, :tureen)
 }
 
 test "a line is written with its pauses" {
-  expect read("alas the king pursued the queen").text() == "Alas, the king pursued the queen"
-  expect read("the king fell in the moat poor thing").text().ends_with("the moat, poor thing")
+  expect read_line("alas the king pursued the queen").text() == "Alas, the king pursued the queen"
+  expect read_line("the king fell in the moat poor thing").text().ends_with("the moat, poor thing")
 }
 
 test "a line has to keep the meter" {
-  expect read("the goat fell in the moat") fails Flaw.wrong_length(_)
-  expect read("at dawn the miller's goat fell in the moat") fails Flaw.wrong_length(_)
-  expect read("the goat stole the golden tureen") fails Flaw.off_beat(_, 2)
-  expect read("the goat then picked up the tureen") fails Flaw.off_beat(_, 5)
-  expect read("the old goat fell in the old moat") fails Flaw.off_beat(_, 2)
-  expect read("the golden goat wed the miller") fails Flaw.off_beat(_, 4)
+  expect read_line("the goat fell in the moat") fails Flaw.wrong_length(_)
+  expect read_line("at dawn the miller's goat fell in the moat") fails Flaw.wrong_length(_)
+  expect read_line("the goat stole the golden tureen") fails Flaw.off_beat(_, 2)
+  expect read_line("the goat then picked up the tureen") fails Flaw.off_beat(_, 5)
+  expect read_line("the old goat fell in the old moat") fails Flaw.off_beat(_, 2)
+  expect read_line("the golden goat wed the miller") fails Flaw.off_beat(_, 4)
 }
 
 test "a line has to be a sentence that makes sense" {
-  expect read("") fails Flaw.misshapen
-  expect read("the goat the moat the king the ring") fails Flaw.misshapen
-  expect read("the goat fell in the moat at dawn") fails Flaw.misshapen
-  expect read("unseen the goat fell in the moat") fails Flaw.misshapen
-  expect read("the goat golden the moat") fails Flaw.misshapen
-  expect read("the moat went marching to the mill") fails Flaw.senseless(_, :go)
-  expect read("the goat got married to the ring") fails Flaw.senseless(_, :wed)
+  expect read_line("") fails Flaw.misshapen
+  expect read_line("the goat the moat the king the ring") fails Flaw.misshapen
+  expect read_line("the goat fell in the moat at dawn") fails Flaw.misshapen
+  expect read_line("unseen the goat fell in the moat") fails Flaw.misshapen
+  expect read_line("the goat golden the moat") fails Flaw.misshapen
+  expect read_line("the moat went marching to the mill") fails Flaw.senseless(_, :go)
+  expect read_line("the goat got married to the ring") fails Flaw.senseless(_, :wed)
 }
 
 fn lines_with(phrase: Phrase) -> List<Text> {
@@ -70,9 +70,9 @@ fn lines_with(phrase: Phrase) -> List<Text> {
 
 test "every phrase can be played, in a line that reads back the same" {
   for phrase in Phrase.all {
-    lines = lines_with(phrase).filter_map(text => some(read(text)) catch _ { none })
+    lines = lines_with(phrase).filter_map(text => some(read_line(text)) catch _ { none })
     expect not lines.is_empty()
-    for line in lines { expect read(line.text()) == line }
+    for line in lines { expect read_line(line.text()) == line }
   }
 }
 

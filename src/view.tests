@@ -1,14 +1,9 @@
-import ./fixtures { ann, bob, cy, sample_village }
+import ./fixtures { ann, bob, cy, sample_village, village_after }
 import ./game { finished_game }
 import ./village { Event }
 
 test "the village shows who holds what, and who is married" {
-  var village = sample_village()
-  events: List<Event> = [:grab(:king, :ring), :follow(:king, :queen), :wed(:queen, :king)]
-  for event in events {
-    village = village.after(event) else panic("{event} can't happen")
-  }
-
+  village = village_after([:grab(:king, :ring), :follow(:king, :queen), :wed(:queen, :king)])
   expect of_village(village) == """
     The village
       moat    the coat
