@@ -4,7 +4,97 @@ import ./fixtures { ann, bob }
 import ./game { Player, with_secrets }
 import ./prose
 
+type Who = ann | bob | cy
+
+fn Who.called(self) -> Name { prose.capitalized(@name) }
+
+fn Who.id(self) -> PlayerId { PlayerId(Int(self)) }
+
 fn empty_room(seed: Int) -> Room { Room.new("Loft", seed, 3m, Clock.monotonic()) }
+
+fn started_room(seed: Int) -> Room {
+  var room = empty_room(seed)
+  for who in Who.all { _ = room.join(who.called(), Clock.monotonic()) }
+  room.handle(ann, :start, Clock.monotonic())
+  room
+}
+
+const bob_among_bards = PlayerId(2)
+
+// Ann and Bob, with a bard between them and two after.
+fn room_with_bards(seed: Int) -> Room {
+  var room = empty_room(seed)
+  _ = room.join("Ann", Clock.monotonic())
+  room.invite()
+  _ = room.join("Bob", Clock.monotonic())
+  room.invite()
+  room.invite()
+  room.handle(ann, :start, Clock.monotonic())
+  room
+}
+
+fn request_in(typed: Str) -> Request {
+  :play(request) = command.parse(typed) else panic("{typed} isn't a request")
+  request
+}
+
+// Types a line, and returns all that the player has been sent since they last read.
+fn Room.type_in(edit self, id: PlayerId, typed: Str) -> Text {
+  @handle(id, request_in(typed), Clock.monotonic())
+  @take_outbox(id).text
+}
+
+// Asks for a hint, and returns the first move that it suggests. The player's outbox is left empty.
+fn Room.hinted_move(edit self, id: PlayerId, now: MonotonicTime) -> Request {
+  _ = @take_outbox(id)
+  @handle(id, :hint, now)
+  moves = @take_outbox(id).text.strip_prefix("You could: ") else panic("no hint")
+  request_in(moves.cut('\n').0)
+}
+
+// A bard makes its own move, and a person follows their hint.
+fn Room.play_a_move(edit self, now: MonotonicTime) {
+  game = @game else panic("only a game has moves")
+  if game.is_bards_turn() { return @tick(now) }
+  id = game.current_player().id
+  move = @hinted_move(id, now)
+  @handle(id, move, now)
+}
+
+// Runs the clock on until it ends, so that a bard moves or a person passes.
+fn Room.run_down_clock(edit self) { @tick(@clock?.ends else panic("no clock is running")) }
+
+// The same room, with other hands and endings for all but the viewer. Whoever is about to play
+// `line` still has its cards.
+fn Room.redealt(self, viewer: PlayerId, line: Line?, edit rng: Rng) -> Room {
+  var twin = @game else panic("only a game has secrets")
+  for seat, player in copy twin.players {
+    if player.id == viewer { continue }
+    var hand = Hand.dealt(edit rng)
+    if twin.is_turn_of(player.id) and line is some(played) {
+      hand.phrases = played.phrases() + hand.phrases.filter(each => not played.phrases().has(each))
+    }
+
+    // It's dealt for another village, so it may be true already in this one.
+    ending = Ending.dealt(Village.scattered(edit rng), edit rng)
+    twin = with_secrets(twin, seat, hand, ending)
+  }
+
+  Room { ..self, game: twin }
+}
+
+// How things stand, with no names: the cards, the endings, the lines and their authors.
+fn Room.state_of_play(self) -> (List<Player>, List<(PlayerId, Line)>, Village)? {
+  game = try @game
+  sung = game.ballad.couplets.flat_map(couplet => [couplet.first, couplet.second])
+  (
+    game.players.map(player => Player { ..player, name: "" }),
+    (sung + game.waiting.map(each => each.signed)).map(signed => (signed.author, signed.line)),
+    game.ballad.village,
+  )
+}
+
+// ## People
 
 test "a player who never reads is cut off, and the others aren't" {
   var room = empty_room(1)
@@ -22,38 +112,12 @@ test "a player who never reads is cut off, and the others aren't" {
   expect outbox.text.size < max_outbox_size + 100
 }
 
-// Types a line, and returns all that the player has been sent since they last read.
-fn Room.type_in(edit self, id: PlayerId, typed: Str) -> Text {
-  :play(request) = command.parse(typed) else panic("{typed} isn't a request")
-  @handle(id, request, Clock.monotonic())
-  @take_outbox(id).text
-}
-
-fn Room.first_hint(edit self, id: PlayerId) -> Text {
-  (_, hint_text) = @type_in(id, "hint").cut_text("You could: ")
-  (hint_text else panic("no hint")).cut('\n').0
-}
-
-fn started_room(seed: Int) -> Room {
-  var room = empty_room(seed)
-  for who in Who.all { _ = room.join(who.called(), Clock.monotonic()) }
-  room.handle(ann, :start, Clock.monotonic())
-  room
-}
-
-type Who = ann | bob | cy
-type Step = follow_hint | pass | hand | lines | ballad | leave
-
-fn Who.called(self) -> Name { prose.capitalized(@name) }
-
-fn Who.id(self) -> PlayerId { PlayerId(Int(self)) }
-
 test "players who type what hint says are never refused, and finish the game" (seed: Int) {
   var room = started_room(seed)
   while room.game is some(game) {
     id = game.current_player().id
-    move = room.first_hint(id)
-    expect not room.type_in(id, move).starts_with("!")
+    room.play_a_move(Clock.monotonic())
+    expect not room.take_outbox(id).text.starts_with("!")
   }
 }
 
@@ -72,7 +136,7 @@ test "everyone is told each line and couplet, and can ask how things stand" (see
   var village = (room.game else panic("no game began")).ballad.village
   while room.game?.current_player() is some(player) {
     (id, mover) = (player.id, copy player.name)
-    :play(move) = command.parse(room.first_hint(id)) else panic("a hint isn't a request")
+    move = room.hinted_move(id, Clock.monotonic())
     room.handle(id, move, Clock.monotonic())
     news = Who.all.map(who => room.take_outbox(who.id()).text)
     match move {
@@ -113,6 +177,8 @@ test "everyone is told each line and couplet, and can ask how things stand" (see
   }
 }
 
+type Step = follow_hint | pass | hand | lines | ballad | leave
+
 test "until the end, nobody hears a hand or an ending but their own" (
   seed: Int,
   steps: List<(Who, Step)>,
@@ -133,8 +199,8 @@ test "until the end, nobody hears a hand or an ending but their own" (
     if game.player(id).has_left { continue }
     match step {
       :follow_hint => {
-        :play(request) = command.parse(room.first_hint(id)) else panic("a hint isn't a request")
-        room.handle(id, request, Clock.monotonic())
+        move = room.hinted_move(id, Clock.monotonic())
+        room.handle(id, move, Clock.monotonic())
       }
       :pass => room.handle(id, :pass, Clock.monotonic())
       :hand => room.handle(id, :hand, Clock.monotonic())
@@ -143,25 +209,6 @@ test "until the end, nobody hears a hand or an ending but their own" (
       :leave => room.leave(id, Clock.monotonic())
     }
   }
-}
-
-// The same room, with other hands and endings for all but the viewer. Whoever is about to play
-// `line` still has its cards.
-fn Room.redealt(self, viewer: PlayerId, line: Line?, edit rng: Rng) -> Room {
-  var twin = @game else panic("only a game has secrets")
-  for seat, player in copy twin.players {
-    if player.id == viewer { continue }
-    var hand = Hand.dealt(edit rng)
-    if twin.is_turn_of(player.id) and line is some(played) {
-      hand.phrases = played.phrases() + hand.phrases.filter(each => not played.phrases().has(each))
-    }
-
-    // It's dealt for another village, so it may be true already in this one.
-    ending = Ending.dealt(Village.scattered(edit rng), edit rng)
-    twin = with_secrets(twin, seat, hand, ending)
-  }
-
-  Room { ..self, game: twin }
 }
 
 // A line from each player's hand, both said and given as an answer, and all that can be asked.
@@ -190,7 +237,7 @@ test "what a player is sent doesn't depend on the others' hands or endings" (see
   var room = started_room(seed), rng = random.new(seed)
   while copy room.game is some(game) {
     mover = game.current_player().id
-    :play(move) = command.parse(room.first_hint(mover)) else panic("a hint isn't a request")
+    move = room.hinted_move(mover, Clock.monotonic())
     line: Line? = if move is :say(said) | :answer(_, said) { said } else { none }
     var twin = room.redealt(viewer, line, edit rng)
 
@@ -211,8 +258,9 @@ test "what a player is sent doesn't depend on the others' hands or endings" (see
 test "a player's hand leaves no trace in the next player's hint" {
   var room = started_room(0), rng = random.new(0)
   var twin = room.redealt(ann, none, edit rng)
-  expect room.first_hint(bob) != twin.first_hint(bob)
-  expect room.first_hint(ann) == twin.first_hint(ann)
+  now = Clock.monotonic()
+  expect room.hinted_move(bob, now) != twin.hinted_move(bob, now)
+  expect room.hinted_move(ann, now) == twin.hinted_move(ann, now)
 }
 
 test "a room's game has the rounds for its size, and shows each player their secrets once" {
@@ -261,9 +309,7 @@ test "a waiting line is marked once the village has moved on" {
         if is_stuck { marked += 1 }
       }
 
-      id = game.current_player().id
-      move = room.first_hint(id)
-      _ = room.type_in(id, move)
+      room.play_a_move(Clock.monotonic())
     }
   }
 
@@ -271,23 +317,6 @@ test "a waiting line is marked once the village has moved on" {
 }
 
 // ## Bards
-
-const bob_among_bards = PlayerId(2)
-
-// Ann and Bob, with a bard between them and two after.
-fn room_with_bards(seed: Int) -> Room {
-  var room = empty_room(seed)
-  _ = room.join("Ann", Clock.monotonic())
-  room.invite()
-  _ = room.join("Bob", Clock.monotonic())
-  room.invite()
-  room.invite()
-  room.handle(ann, :start, Clock.monotonic())
-  room
-}
-
-// Runs the clock on until it ends, so that a bard moves or a person passes.
-fn Room.run_down_clock(edit self) { @tick(@clock?.ends else panic("no clock is running")) }
 
 test "bards are dealt what people would be, game after game" {
   seed = each(0..5)
@@ -413,29 +442,7 @@ test "a player who has been warned isn't warned again under a new name" {
   expect not room.is_due(ends - 1ms) and room.is_due(ends)
 }
 
-// How things stand, with no names: the cards, the endings, the lines and their authors.
-fn Room.state_of_play(self) -> (List<Player>, List<(PlayerId, Line)>, Village)? {
-  game = try @game
-  sung = game.ballad.couplets.flat_map(couplet => [couplet.first, couplet.second])
-  (
-    game.players.map(player => Player { ..player, name: "" }),
-    (sung + game.waiting.map(each => each.signed)).map(signed => (signed.author, signed.line)),
-    game.ballad.village,
-  )
-}
-
 // People follow their hints, so that bards have lines of both kinds to choose from.
-fn Room.play_a_move(edit self, now: MonotonicTime) {
-  game = @game else panic("only a game has moves")
-  if game.is_bards_turn() { return @tick(now) }
-  id = game.current_player().id
-  _ = @take_outbox(id)
-  @handle(id, :hint, now)
-  hinted = @take_outbox(id).text.trim_prefix("You could: ").cut('\n').0
-  :play(move) = command.parse(hinted) else panic("a hint isn't a request")
-  @handle(id, move, now)
-}
-
 test "however people rename, the deals, the clock and the bards' moves are as they would have been" {
   set_time_limit(120s)
   seed = each(0..3)
