@@ -4,9 +4,9 @@ import ./command { Name, Request }
 import ./ending { Ending }
 import ./game { Game, WaitingLine }
 import ./hand { Hand }
-import ./hint { Sketch }
 import ./identity { PlayerId }
 import ./line { Line }
+import ./search { Sketch }
 import ./village { Village }
 
 pub const names: List<Name> = ["Lark", "Wren", "Finch", "Robin", "Thrush", "Linnet"]
@@ -51,7 +51,7 @@ fn outlook_of(game: Game) -> Outlook {
 
 fn Outlook.best_move(self, seed: u64) -> Request {
   var rng = random.new(seed)
-  sketches = hint.shuffled_sketches(@hand, edit rng)
+  sketches = search.shuffled_sketches(@hand, edit rng)
   if @best_of(@answers(sketches), edit rng) is some(answer) { return answer }
   if @may_offer and @best_of(@offers(sketches), edit rng) is some(offer) { return offer }
   :pass

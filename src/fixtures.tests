@@ -1,6 +1,6 @@
 // What the tests of several modules share.
 import ./cards { Card }
-import ./game { Entrant }
+import ./game { Entrant, Game }
 import ./hand { Hand }
 import ./identity { PlayerId }
 import ./line { Line }
@@ -13,6 +13,10 @@ pub const cy = PlayerId(2)
 
 pub fn entrants(names: [Text]) -> List<Entrant> {
   List.filled_by(names.size, at => Entrant { id: PlayerId(at), name: names[at] })
+}
+
+pub fn new_game(players: Int, rounds: Size, seed: Int) -> Game {
+  Game.new(entrants(List.filled_by(players, i => "P{i}")), rounds, seed)
 }
 
 // The miller and the quill are at the mill, the king and the ring at the spring, the queen and the
@@ -38,7 +42,7 @@ pub fn village_after(events: [Event]) -> Village {
 pub fn read_line(text: Str) -> Line { Line.of(cards.spell(text)) }
 
 // Every line that a person could type with this hand. It lays down any card that keeps the beat,
-// and lets `Line.of` judge the result, so it shares nothing with the search in hint.stet.
+// and lets `Line.of` judge the result, so it shares nothing with the search in search.stet.
 pub fn every_line(hand: Hand) -> List<Line> {
   deck = cards.all_cards().filter(card => card is not :phrase(phrase) or hand.phrases.has(phrase))
   lines_from([], deck).filter(each => hand.missing_for(each) is none)

@@ -1,16 +1,13 @@
-// Finds lines that a player could say. It's given no ending, so a hint is legal but not wise.
+// Chooses the lines that a hint suggests. It's given no ending, so a hint is legal but not wise.
 import random { Rng }
-import ./cards { Card, Noun, Phrase }
 import ./game { WaitingLine }
 import ./hand { Hand }
-import ./line { Line, event_of }
-import ./village { Event, Village }
-
-// A line's meaning and rhyme, before it's padded to fit the meter.
-pub data Sketch { subject: Noun, verb: Phrase, object: Noun, closer: Phrase?, event: Event }
+import ./line { Line }
+import ./search
+import ./village { Village }
 
 pub fn line_to_offer(hand: Hand, village: Village, edit rng: Rng) -> Line? {
-  for sketch in shuffled_sketches(hand, edit rng) {
+  for sketch in search.shuffled_sketches(hand, edit rng) {
     if sketch.can_happen_in(village) and sketch.fitted(hand) is some(line) { return line }
   }
 
@@ -24,106 +21,10 @@ pub fn answer_to(
   village: Village,
   edit rng: Rng,
 ) -> (Int, Line)? {
-  for sketch in shuffled_sketches(hand, edit rng) {
+  for sketch in search.shuffled_sketches(hand, edit rng) {
     answered = waiting.first_where(each => sketch.answers(each.signed.line, village)) else continue
     if sketch.fitted(hand) is some(line) { return (answered.number, line) }
   }
 
   none
-}
-
-pub fn shuffled_sketches(hand: Hand, edit rng: Rng) -> List<Sketch> {
-  nouns = cards.all_nouns()
-  closers = optional(hand.phrases.filter(phrase => phrase.role is :closer(_)))
-  var sketches = List<Sketch>()
-  for verb in hand.phrases {
-    :verb(action) = verb.role else continue
-    for subject in nouns {
-      for object in nouns {
-        event = event_of(subject, action, object) else continue
-        for closer in closers {
-          sketches.push(Sketch { subject, verb, object, closer, event })
-        }
-      }
-    }
-  }
-
-  rng.shuffle(edit sketches)
-  sketches
-}
-
-// The choices of using none of these phrases, or one.
-fn optional(phrases: [Phrase]) -> List<Phrase?> {
-  var choices: List<Phrase?> = [none]
-  for phrase in phrases { choices.push(phrase) }
-  choices
-}
-
-fn Sketch.can_happen_in(self, village: Village) -> Bool { village.obstacle_to(@event) is none }
-
-pub fn Sketch.answers(self, first: Line, village: Village) -> Bool {
-  last_card: Card = if @closer is some(closer) { :phrase(closer) } else { :noun(@object) }
-  first.last_card().rhymes_with(last_card)
-    and village.after(first.event) is some(midway)
-    and @can_happen_in(midway)
-}
-
-// Tries each way to pad the sketch with an opener, describers and "then", until one scans.
-fn Sketch.fitted(self, hand: Hand) -> Line? {
-  describers = optional(hand.phrases.filter(phrase => phrase.role is :describer))
-  for opener in optional(hand.phrases.filter(phrase => phrase.role is :opener)) {
-    for first in describers {
-      for second in describers {
-        start = as_cards(opener) + noun_phrase(as_cards(first), @subject)
-        end = as_cards(@verb) + noun_phrase(as_cards(second), @object) + as_cards(@closer)
-        for attempt in [start + end, start + [Card.then] + end] {
-          line = Line.of(attempt) catch _ { continue }
-          if hand.missing_for(line) is none { return line }
-        }
-      }
-    }
-  }
-
-  none
-}
-
-// Every line that the hand can make of the sketch. Unlike a hint, it may give a name several
-// describers, which is sometimes the only way to make it scan.
-pub fn Sketch.wordings(self, hand: Hand) -> List<Line> {
-  sequences = sequences_of(hand.phrases.filter(phrase => phrase.role is :describer))
-  var lines = List<Line>()
-  for opener in optional(hand.phrases.filter(phrase => phrase.role is :opener)) {
-    for describers in sequences {
-      for split in 0..=describers.size {
-        start = as_cards(opener) + noun_phrase(describers[..split], @subject)
-        end = as_cards(@verb) + noun_phrase(describers[split..], @object) + as_cards(@closer)
-        for attempt in [start + end, start + [Card.then] + end] {
-          lines.push(Line.of(attempt) catch _ { continue })
-        }
-      }
-    }
-  }
-
-  lines
-}
-
-// Every way to lay down none, some or all of these phrases, in any order.
-// allow(may-not-terminate): each call has fewer phrases, and a hand has only two describers.
-fn sequences_of(phrases: [Phrase]) -> List<List<Card>> {
-  var sequences: List<List<Card>> = [[]]
-  for first in phrases {
-    for rest in sequences_of(phrases.filter(phrase => phrase != first)) {
-      sequences.push(as_cards(first) + rest)
-    }
-  }
-
-  sequences
-}
-
-fn noun_phrase(describers: [Card], noun: Noun) -> List<Card> {
-  [Card.the] + describers + [Card.noun(noun)]
-}
-
-fn as_cards(phrase: Phrase?) -> List<Card> {
-  if phrase is some(chosen) { [:phrase(chosen)] } else { [] }
 }
