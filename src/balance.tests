@@ -5,7 +5,7 @@ import ./ending { Ending }
 import ./fixtures { new_game }
 import ./game { Game, rounds_for }
 import ./line { Line }
-import ./search { shuffled_sketches }
+import ./search { shuffled_sketches, simple_paddings }
 import ./village { Village }
 
 fn progress(ending: Ending, village: Village) -> Int {
@@ -21,6 +21,7 @@ fn progress(ending: Ending, village: Village) -> Int {
 fn answer_greedily(edit game: Game, edit rng: Rng) {
   player = game.current_player()
   village = game.ballad.village
+  paddings = simple_paddings(player.hand)
   var best: (Int, Line)? = none, to_beat = progress(player.ending, village) - 1
   sketches = shuffled_sketches(player.hand, edit rng)
   for waiting in game.lines_open_to(player.id) {
@@ -28,7 +29,7 @@ fn answer_greedily(edit game: Game, edit rng: Rng) {
     for sketch in sketches {
       gain = progress(player.ending, midway.after(sketch.event) else continue)
       if gain <= to_beat or not sketch.answers(waiting.signed.line, village) { continue }
-      best = (waiting.number, sketch.fitted(player.hand) else continue)
+      best = (waiting.number, sketch.first_wording(paddings) else continue)
       to_beat = gain
     }
   }
@@ -39,11 +40,12 @@ fn answer_greedily(edit game: Game, edit rng: Rng) {
 fn offer_greedily(edit game: Game, edit rng: Rng) {
   player = game.current_player()
   village = game.ballad.village
+  paddings = simple_paddings(player.hand)
   var best: Line? = none, to_beat = progress(player.ending, village) - 1
   for sketch in shuffled_sketches(player.hand, edit rng) {
     gain = progress(player.ending, village.after(sketch.event) else continue)
     if gain <= to_beat { continue }
-    best = sketch.fitted(player.hand) else continue
+    best = sketch.first_wording(paddings) else continue
     to_beat = gain
   }
 

@@ -84,8 +84,9 @@ fn Outlook.offers(self, sketches: [Sketch]) -> List<Prospect> {
 // Fitting the meter is the slow part, so it's left until last.
 fn Outlook.best_of(self, prospects: [Prospect], edit rng: Rng) -> Request? {
   present = rate(@ending, @village)
+  paddings = search.all_paddings(@hand)
   for prospect in prospects.filter(each => each.rating >= present).sorted_by(each => -each.rating) {
-    line = rng.choice(prospect.sketch.wordings(@hand)) else continue
+    line = rng.choice(prospect.sketch.wordings(paddings)) else continue
     return if prospect.answers is some(number) { :answer(number, line) } else { :say(line) }
   }
 

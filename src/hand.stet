@@ -1,6 +1,6 @@
 // A player's hand of phrases. It always has the same number of each suit, and no card twice.
 import random { Rng }
-import ./cards { Phrase }
+import ./cards { Phrase, Role }
 import ./line { Line }
 
 pub table Suit | in_hand: Size {
@@ -30,6 +30,10 @@ pub fn Hand.dealt(edit rng: Rng) -> Hand {
   }
 
   Hand { phrases }
+}
+
+pub fn Hand.with_role(self, role: Role) -> List<Phrase> {
+  @phrases.filter(phrase => phrase.role == role)
 }
 
 // Finds a card that the line uses more often than the hand has it.

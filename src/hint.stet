@@ -7,8 +7,11 @@ import ./search
 import ./village { Village }
 
 pub fn line_to_offer(hand: Hand, village: Village, edit rng: Rng) -> Line? {
+  paddings = search.simple_paddings(hand)
   for sketch in search.shuffled_sketches(hand, edit rng) {
-    if sketch.can_happen_in(village) and sketch.fitted(hand) is some(line) { return line }
+    if sketch.can_happen_in(village) and sketch.first_wording(paddings) is some(line) {
+      return line
+    }
   }
 
   none
@@ -21,9 +24,10 @@ pub fn answer_to(
   village: Village,
   edit rng: Rng,
 ) -> (Int, Line)? {
+  paddings = search.simple_paddings(hand)
   for sketch in search.shuffled_sketches(hand, edit rng) {
     answered = waiting.first_where(each => sketch.answers(each.signed.line, village)) else continue
-    if sketch.fitted(hand) is some(line) { return (answered.number, line) }
+    if sketch.first_wording(paddings) is some(line) { return (answered.number, line) }
   }
 
   none

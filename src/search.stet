@@ -6,6 +6,8 @@ import ./hand { Hand }
 import ./line { Line, event_of }
 import ./village { Event, Village }
 
+// ## Sketches
+
 // A line's meaning and rhyme, before it's padded to fit the meter.
 pub data Sketch { subject: Noun, verb: Phrase, object: Noun, closer: Phrase?, event: Event }
 
@@ -29,13 +31,6 @@ pub fn shuffled_sketches(hand: Hand, edit rng: Rng) -> List<Sketch> {
   sketches
 }
 
-// The choices of using none of these phrases, or one.
-fn optional(phrases: [Phrase]) -> List<Phrase?> {
-  var choices: List<Phrase?> = [none]
-  for phrase in phrases { choices.push(phrase) }
-  choices
-}
-
 pub fn Sketch.can_happen_in(self, village: Village) -> Bool { village.obstacle_to(@event) is none }
 
 pub fn Sketch.answers(self, first: Line, village: Village) -> Bool {
@@ -45,43 +40,76 @@ pub fn Sketch.answers(self, first: Line, village: Village) -> Bool {
     and @can_happen_in(midway)
 }
 
-// Tries each way to pad the sketch with an opener, describers and "then", until one scans.
-pub fn Sketch.fitted(self, hand: Hand) -> Line? {
-  describers = optional(hand.phrases.filter(phrase => phrase.role is :describer))
-  for opener in optional(hand.phrases.filter(phrase => phrase.role is :opener)) {
-    for first in describers {
-      for second in describers {
-        start = as_cards(opener) + noun_phrase(as_cards(first), @subject)
-        end = as_cards(@verb) + noun_phrase(as_cards(second), @object) + as_cards(@closer)
-        for attempt in [start + end, start + [Card.then] + end] {
-          line = Line.of(attempt) catch _ { continue }
-          if hand.missing_for(line) is none { return line }
-        }
-      }
-    }
+// The line that the sketch makes with this padding, if it scans.
+fn Sketch.padded(self, padding: Padding) -> Line? {
+  var sentence = copy padding.before_subject
+  sentence.push(:noun(@subject))
+  if padding.has_then { sentence.push(:then) }
+  sentence.push(:phrase(@verb))
+  sentence.extend(padding.before_object)
+  sentence.push(:noun(@object))
+  if @closer is some(closer) { sentence.push(:phrase(closer)) }
+  Line.of(sentence) catch _ { return none }
+}
+
+pub fn Sketch.wordings(self, paddings: [Padding]) -> List<Line> {
+  paddings.filter_map(padding => @padded(padding))
+}
+
+pub fn Sketch.first_wording(self, paddings: [Padding]) -> Line? {
+  for padding in paddings {
+    if @padded(padding) is some(line) { return line }
   }
 
   none
 }
 
-// Every line that the hand can make of the sketch. Unlike a hint, it may give a name several
-// describers, which is sometimes the only way to make it scan.
-pub fn Sketch.wordings(self, hand: Hand) -> List<Line> {
-  sequences = sequences_of(hand.phrases.filter(phrase => phrase.role is :describer))
-  var lines = List<Line>()
-  for opener in optional(hand.phrases.filter(phrase => phrase.role is :opener)) {
-    for describers in sequences {
-      for split in 0..=describers.size {
-        start = as_cards(opener) + noun_phrase(describers[..split], @subject)
-        end = as_cards(@verb) + noun_phrase(describers[split..], @object) + as_cards(@closer)
-        for attempt in [start + end, start + [Card.then] + end] {
-          lines.push(Line.of(attempt) catch _ { continue })
-        }
+// ## Paddings
+//
+// Their order settles which line a seed gives, so changing it changes hints and bards' moves.
+
+// The cards that fill out a sketch: an opener, each "the", describers and "then".
+pub type Padding { before_subject: List<Card>, has_then: Bool, before_object: List<Card> }
+
+// The describers that go before each name.
+data Describers { subject: List<Card>, object: List<Card> }
+
+// The paddings that give each name one describer at most.
+pub fn simple_paddings(hand: Hand) -> List<Padding> {
+  choices = optional(hand.with_role(:describer))
+  placings = choices.flat_map(first => {
+    choices
+      .filter(second => second is none or second != first)
+      .map(second => Describers { subject: as_cards(first), object: as_cards(second) })
+  })
+
+  paddings_with(placings, hand)
+}
+
+// These may give a name several describers, which is sometimes the only way to make it scan.
+pub fn all_paddings(hand: Hand) -> List<Padding> {
+  placings = sequences_of(hand.with_role(:describer)).flat_map(sequence => {
+    List.filled_by(sequence.size + 1, split => {
+      Describers { subject: sequence[..split], object: sequence[split..] }
+    })
+  })
+
+  paddings_with(placings, hand)
+}
+
+fn paddings_with(placings: [Describers], hand: Hand) -> List<Padding> {
+  var paddings = List<Padding>()
+  for opener in optional(hand.with_role(:opener)) {
+    for describers in placings {
+      before_subject = as_cards(opener) + [Card.the] + describers.subject
+      before_object = [Card.the] + describers.object
+      for has_then in [false, true] {
+        paddings.push(Padding { before_subject, has_then, before_object })
       }
     }
   }
 
-  lines
+  paddings
 }
 
 // Every way to lay down none, some or all of these phrases, in any order.
@@ -97,8 +125,11 @@ fn sequences_of(phrases: [Phrase]) -> List<List<Card>> {
   sequences
 }
 
-fn noun_phrase(describers: [Card], noun: Noun) -> List<Card> {
-  [Card.the] + describers + [Card.noun(noun)]
+// The choices of using none of these phrases, or one.
+fn optional(phrases: [Phrase]) -> List<Phrase?> {
+  var choices: List<Phrase?> = [none]
+  for phrase in phrases { choices.push(phrase) }
+  choices
 }
 
 fn as_cards(phrase: Phrase?) -> List<Card> {

@@ -10,7 +10,7 @@ test "a name can have both describers, in either order" {
     event: :fall(:goat, :moat),
   }
 
-  expect sketch.wordings(hand).map(line => line.text()) == [
+  expect sketch.wordings(all_paddings(hand)).map(line => line.text()) == [
     "The goat fell in the old poor moat",
     "The old poor goat fell in the moat",
     "The goat fell in the poor old moat",
@@ -22,8 +22,9 @@ test "the wordings of a hand's sketches are all the lines that it can make, once
   set_time_limit(120s)
   var rng = random.new(seed), found = List<Text>()
   hand = Hand.dealt(edit rng)
+  paddings = all_paddings(hand)
   for sketch in shuffled_sketches(hand, edit rng) {
-    for line in sketch.wordings(hand) {
+    for line in sketch.wordings(paddings) {
       expect line.event == sketch.event
       found.push(line.text())
     }
