@@ -1,6 +1,6 @@
 // The word cards. A card has one mark for each syllable: `/` is stressed, `x` is unstressed, and
 // `?` can be either. A card that can end a line also has a rhyme sound.
-import unicode
+import ./typing
 import ./village { Being, Place, Thing }
 
 pub type Sound = oat | ing | een | aid | ail | ill | iller
@@ -153,27 +153,14 @@ pub fn all_cards() -> List<Card> {
 
 pub data UnknownWord { word: Text }
 
-// The marks that keyboards give for an apostrophe.
-const apostrophes = "'`\u{b4}\u{2bc}\u{2018}\u{2019}\u{201b}\u{2032}\u{ff07}"
-
-// Punctuation separates words, but for an apostrophe, which is dropped.
-fn plain_words(text: Str) -> List<Text> {
-  plain = unicode.split_where(text, char => apostrophes.chars.has(char)).join("").lower_ascii()
-  unicode
-    .split_where(plain, char => char.is_space() or unicode.is_punctuation_or_symbol(char))
-    .filter(word => word != "")
-    .map(word => Text(word))
-}
-
 data Spelling { card: Card, words: List<Text> }
 
 const spellings: List<Spelling> =
-  all_cards().map(card => Spelling { card, words: plain_words(card.text()) })
+  all_cards().map(card => Spelling { card, words: typing.words_of_line(card.text()) })
 
-// Finds the cards that spell out a player's text, ignoring case and punctuation. Where several
-// cards fit, as "poor" and "poor thing" may, it takes the longest.
-pub fn spell(text: Str) -> List<Card> {
-  words = plain_words(text)
+// Finds the cards that spell out the words of a line. Where several cards fit, as "poor" and "poor
+// thing" may, it takes the longest.
+pub fn spell(words: [Text]) -> List<Card> {
   var cards = List<Card>(), at = 0
   while at < words.size {
     fitting = spellings.filter(each => words[at..].first_items(each.words.size) == each.words)

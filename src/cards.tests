@@ -1,7 +1,7 @@
-import unicode
+import ./fixtures { cards_in }
 
 fn card(text: Str) -> Card {
-  [only] = spell(text) else panic("{text} isn't one card")
+  [only] = cards_in(text) else panic("{text} isn't one card")
   only
 }
 
@@ -81,7 +81,7 @@ test "each phrase does what its words say" {
 test "each card is marked with the stresses that it's spoken with" {
   var listed = Set<Card>()
   for (marks, texts) in stresses {
-    for each in spell(texts) {
+    for each in cards_in(texts) {
       expect (each.text(), each.marks()) == (each.text(), marks)
       listed.add(each)
     }
@@ -106,45 +106,10 @@ test "every card that can end a line rhymes with one that lies face up" {
 test "every card has proper marks, and is spelled by its own text" {
   for each in all_cards() {
     expect each.marks() != "" and each.marks().bytes.all(mark => mark is 'x' | '/' | '?')
-    expect spell(each.text()) == [each]
-  }
-}
-
-test "spelling ignores case and punctuation" {
-  expect spell("Alas!  The MILLER’S goat, poor thing.").map(each => Text(each.text()))
-    == ["alas", "the", "miller's", "goat", "poor thing"]
-  expect spell(" , ") == []
-  expect spell("the goats") fails UnknownWord { word: "goats" }
-  expect spell("the goat fell") fails UnknownWord { word: "fell" }
-}
-
-test "dashes, brackets and a phone's quotation marks are ignored too" {
-  typed = each(
-    "the miller's goat - poor thing",
-    "the miller's goat (poor thing)",
-    "the miller's goat—poor thing…",
-    "“the miller’s goat, poor thing”",
-    "'the miller's goat, poor thing'",
-    "the millers goat, poor thing",
-  )
-
-  expect spell(typed).map(each => Text(each.text())) == ["the", "miller's", "goat", "poor thing"]
-}
-
-test "no punctuation mark changes the cards, whichever word it stands beside" {
-  words = "and then the miller's goat fell in the moat".words().list()
-  plain = spell(words.join(" "))
-  expect plain.size == 7
-  for code in u32(0)..0x1_0000 {
-    mark = Char.of(code) else continue
-    is_ascii_mark = mark is '!'..='/' | ':'..='@' | '['..='`' | '{'..='~'
-    if not is_ascii_mark and not unicode.category(mark).label.starts_with("P") { continue }
-    for gap in ["{mark} ", " {mark}", " {mark} "] {
-      expect spell("{mark}{words.join(gap)}{mark}") == plain
-    }
+    expect cards_in(each.text()) == [each]
   }
 }
 
 test "any text is spelled or has an unknown word" (text: Text) {
-  _ = spell(text) catch _ {}
+  _ = cards_in(text) catch _ {}
 }

@@ -2,9 +2,9 @@
 
 import ./advice
 import ./cards
-import ./emoji
 import ./line { Line }
 import ./prose { capitalized }
+import ./typing
 
 const max_name_size = 16
 const default_room = "Tavern"
@@ -42,12 +42,8 @@ pub type Request =
 pub data Misuse { advice: Text }
 
 pub fn parse(typed: [u8]) -> Command {
-  text = typed.utf8_lossy().lower_ascii()
-  plain = emoji.removed_from(text)
-
-  // Emoji are only ignored in a command that has a line, so a name can't have any.
-  has_line = plain.words().first() is some("say" | "answer" | "scan")
-  words = (if has_line { plain } else { text }).words().list()
+  text = typing.plain_command(typed)
+  words = text.words().list()
   match words {
     [] => :blank
     ["join", player] => :join(parse_name(player), default_room)
@@ -84,7 +80,7 @@ fn parse_name(word: Str) -> Name {
 }
 
 fn parse_line(words: [Str]) -> Line {
-  spelled = cards.spell(words.join(" ")) catch e {
+  spelled = cards.spell(typing.words_of_line(words.join(" "))) catch e {
     fail Misuse { advice: advice.on_unknown_word(e.word) }
   }
 

@@ -4,6 +4,7 @@ import ./game { Entrant, Game }
 import ./hand { Hand }
 import ./identity { PlayerId }
 import ./line { Line }
+import ./typing
 import ./village { Event, Village }
 
 // The ids that a room gives to the first three who sit down.
@@ -39,7 +40,12 @@ pub fn village_after(events: [Event]) -> Village {
   village
 }
 
-pub fn read_line(text: Str) -> Line { Line.of(cards.spell(text)) }
+// The cards that a player would mean by this text.
+pub fn cards_in(text: Str) -> List<Card> {
+  cards.spell(typing.words_of_line(typing.plain_command(text)))
+}
+
+pub fn read_line(text: Str) -> Line { Line.of(cards_in(text)) }
 
 // Every line that a person could type with this hand. It lays down any card that keeps the beat,
 // and lets `Line.of` judge the result, so it shares nothing with the search in search.stet.

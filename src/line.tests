@@ -1,4 +1,4 @@
-import ./fixtures { read_line }
+import ./fixtures { cards_in, read_line }
 
 test "the spec's line scans, and puts the goat in the moat" {
   line = read_line("the miller's goat fell in the moat")
@@ -81,7 +81,7 @@ test "any cards are a line or have a flaw" (some_cards: List<Card>) {
 }
 
 test "a card that's added to a short line can't change its meaning, or leave it with no rhyme" {
-  short = cards.spell("the goat fell in the moat")
+  short = cards_in("the goat fell in the moat")
   var lines = List<Line>()
   for card in cards.all_cards() {
     for at in 0..=short.size {
@@ -131,7 +131,7 @@ test "a sentence that makes sense is a line exactly when it scans, and is writte
         found = some(Line.of(sentence)) catch _ { none }
         expect (found is not none) == scans(sentence)
         line = found else continue
-        expect cards.spell(line.text()) == sentence
+        expect cards_in(line.text()) == sentence
         lines += 1
       }
     }

@@ -1,4 +1,6 @@
-import unicode
+import ./cards { UnknownWord }
+import ./command { Misuse, parse }
+import ./fixtures { cards_in }
 
 const line_commands: List<Text> = ["scan", "say", "answer 1"]
 const plain_line = "the miller's goat fell in the moat"
@@ -13,11 +15,50 @@ fn chars_with(property: Str) -> List<Char> {
   chars
 }
 
+// ## Case and punctuation
+
+test "spelling ignores case and punctuation" {
+  expect cards_in("Alas!  The MILLER’S goat, poor thing.").map(each => Text(each.text()))
+    == ["alas", "the", "miller's", "goat", "poor thing"]
+  expect cards_in(" , ") == []
+  expect cards_in("the goats") fails UnknownWord { word: "goats" }
+  expect cards_in("the goat fell") fails UnknownWord { word: "fell" }
+}
+
+test "dashes, brackets and a phone's quotation marks are ignored too" {
+  typed = each(
+    "the miller's goat - poor thing",
+    "the miller's goat (poor thing)",
+    "the miller's goat—poor thing…",
+    "“the miller’s goat, poor thing”",
+    "'the miller's goat, poor thing'",
+    "the millers goat, poor thing",
+  )
+
+  expect cards_in(typed).map(each => Text(each.text())) == ["the", "miller's", "goat", "poor thing"]
+}
+
+test "no punctuation mark changes the cards, whichever word it stands beside" {
+  words = "and then the miller's goat fell in the moat".words().list()
+  plain = cards_in(words.join(" "))
+  expect plain.size == 7
+  for code in u32(0)..0x1_0000 {
+    mark = Char.of(code) else continue
+    is_ascii_mark = mark is '!'..='/' | ':'..='@' | '['..='`' | '{'..='~'
+    if not is_ascii_mark and not unicode.category(mark).label.starts_with("P") { continue }
+    for gap in ["{mark} ", " {mark}", " {mark} "] {
+      expect cards_in("{mark}{words.join(gap)}{mark}") == plain
+    }
+  }
+}
+
 test "every mark that looks like an apostrophe counts as one" {
   mark = each("\u{2018}\u{2019}\u{201b}`\u{b4}\u{2bc}\u{2032}\u{ff07}".char_list())
   typed = "{each(line_commands)} {each(plain_line, "'the vicar's goat fell in the moat'")}"
   expect parse(typed.replace("'", "{mark}")) == parse(typed)
 }
+
+// ## Emoji and invisible characters
 
 // These are the ways that Unicode builds an emoji.
 test "every emoji is ignored, however it's built" {
