@@ -6,6 +6,21 @@ import ./line { Line }
 import ./search
 import ./village { Village }
 
+pub data Hint { answer: (Int, Line)?, offer: Line? }
+
+pub fn suggest(
+  hand: Hand,
+  village: Village,
+  waiting: [WaitingLine],
+  may_offer: Bool,
+  seed: u64,
+) -> Hint {
+  var rng = random.new(seed)
+  answer = answer_to(waiting, hand, village, edit rng)
+  offer = if may_offer { line_to_offer(hand, village, edit rng) } else { none }
+  Hint { answer, offer }
+}
+
 pub fn line_to_offer(hand: Hand, village: Village, edit rng: Rng) -> Line? {
   paddings = search.simple_paddings(hand)
   for sketch in search.shuffled_sketches(hand, edit rng) {
@@ -18,12 +33,7 @@ pub fn line_to_offer(hand: Hand, village: Village, edit rng: Rng) -> Line? {
 }
 
 // Returns the number of one of these lines, and an answer to it.
-pub fn answer_to(
-  waiting: [WaitingLine],
-  hand: Hand,
-  village: Village,
-  edit rng: Rng,
-) -> (Int, Line)? {
+fn answer_to(waiting: [WaitingLine], hand: Hand, village: Village, edit rng: Rng) -> (Int, Line)? {
   paddings = search.simple_paddings(hand)
   for sketch in search.shuffled_sketches(hand, edit rng) {
     answered = waiting.first_where(each => sketch.answers(each.signed.line, village)) else continue

@@ -6,14 +6,12 @@ import rate_limit { Bucket, BucketLimit }
 import ./advice
 import ./bard
 import ./command { Name, Request }
-import ./game { Entrant, Game, Move, Refusal, WaitingLine, min_players, rounds_for }
-import ./hand { Hand }
+import ./game { Entrant, Game, Move, Refusal, min_players, rounds_for }
 import ./hint
 import ./identity { PlayerId }
 import ./line { Line }
 import ./prose { listed }
 import ./view
-import ./village { Village }
 
 const max_players = 6
 const warning_time = 30s
@@ -294,8 +292,8 @@ fn Room.carry_out(edit self, id: PlayerId, request: Request) {
     :pass => @pass(id)
     :hint => @give_hint(id)
     :look => @tell(id, view.of_village(@current_game().ballad.village))
-    :hand => @tell(id, secrets_of(@current_game(), id))
-    :lines => @tell(id, waiting_lines(@current_game()))
+    :hand => @tell(id, view.of_secrets(@current_game(), id))
+    :lines => @tell(id, view.of_waiting_lines(@current_game()))
     :ballad => @tell(id, view.of_ballad(@current_game().ballad))
   }
 }
@@ -303,13 +301,6 @@ fn Room.carry_out(edit self, id: PlayerId, request: Request) {
 fn Room.current_game(self) -> edit Game fails Refused {
   @game else fail Refused { reason: "No game has begun. Type start when everyone is here." }
 }
-
-fn secrets_of(game: Game, id: PlayerId) -> Text {
-  player = game.player(id)
-  "{view.of_hand(player.hand)}\n{view.of_ending(player.ending, game.ballad.village)}"
-}
-
-fn waiting_lines(game: Game) -> Text { view.of_waiting_lines(game.waiting, game.ballad.village) }
 
 fn Room.start(edit self) {
   if @game is not none { fail Refused { reason: "The game has already begun." } }
@@ -323,16 +314,14 @@ fn Room.start(edit self) {
 }
 
 fn Room.begin(edit self, game: Game) {
-  @tell_everyone("\nThe ballad begins. {order_of_play(game)} take turns, for {game.rounds} rounds.")
+  @tell_everyone(
+    "\nThe ballad begins. {view.of_order_of_play(game)} take turns, for {game.rounds} rounds."
+  )
   @tell_everyone("Each move has {@turn_time}. Type help for the rules.")
   @tell_everyone(view.of_face_up_cards())
   @show_the_deal(game)
   @game = game
   @announce_turn()
-}
-
-fn order_of_play(game: Game) -> Text {
-  listed(game.players.map(player => view.of_name(player.name, game.bards.has(player.id))))
 }
 
 // The opener is left out, and is shown the same as their turn begins.
@@ -341,17 +330,13 @@ fn Room.show_the_deal(edit self, game: Game) {
   claim @roster() == (old self).roster()
   claim every each: PlayerId {
     if game.players[1..].any(player => player.id == each) {
-      @outbox_of(each) == (old self).outbox_of(each)?.with_line(overview(game, each))
+      @outbox_of(each) == (old self).outbox_of(each)?.with_line(view.of_overview(game, each))
     } else {
       @outbox_of(each) == (old self).outbox_of(each)
     }
   }
 
-  for player in game.players[1..] { @tell(player.id, overview(game, player.id)) }
-}
-
-fn overview(game: Game, id: PlayerId) -> Text {
-  "{view.of_village(game.ballad.village)}\n{secrets_of(game, id)}"
+  for player in game.players[1..] { @tell(player.id, view.of_overview(game, player.id)) }
 }
 
 fn Room.say(edit self, id: PlayerId, line: Line) {
@@ -370,7 +355,7 @@ fn Room.answer(edit self, id: PlayerId, number: Int, line: Line) {
   if game.is_over() { return @announce_turn() }
 
   @tell_everyone(view.of_village(game.ballad.village))
-  @tell(id, "{secrets_of(game, id)}\nNow say a line of your own, or pass.")
+  @tell(id, "{view.of_secrets(game, id)}\nNow say a line of your own, or pass.")
 }
 
 fn Room.pass(edit self, id: PlayerId) {
@@ -379,9 +364,13 @@ fn Room.pass(edit self, id: PlayerId) {
     every each: PlayerId {
       told = (old self).outbox_of(each)
         ?.with_line("{(old self).name_of(id)} passes.")
-        .with_line(heading(next))
+        .with_line(view.of_heading(next))
       @outbox_of(each)
-        == if next.current_player().id == each { told?.with_line(briefing(next)) } else { told }
+        == if next.current_player().id == each {
+          told?.with_line(view.of_briefing(next))
+        } else {
+          told
+        }
     }
   }
 
@@ -395,30 +384,12 @@ fn Room.give_hint(edit self, id: PlayerId) {
   hand = game.player(id).hand
   may_answer = not (game.is_turn_of(id) and game.has_answered)
   waiting = if may_answer { game.lines_open_to(id) } else { [] }
+
+  // How many numbers a hint draws depends on the hand. If it drew them from the room's generator,
+  // that would show in the next player's hint.
   seed = @hint_rng.next()
-  @tell(id, suggestions(hand, game.ballad.village, waiting, not game.is_last_turn(), seed))
-}
-
-// How many numbers a hint draws depends on the hand. If it drew them from the room's generator,
-// that would show in the next player's hint.
-fn suggestions(
-  hand: Hand,
-  village: Village,
-  waiting: [WaitingLine],
-  may_offer: Bool,
-  seed: u64,
-) -> Text {
-  var rng = random.new(seed), moves = List<Text>()
-  if hint.answer_to(waiting, hand, village, edit rng) is some((number, line)) {
-    moves.push("answer {number} {line.text()}")
-  }
-
-  if may_offer and hint.line_to_offer(hand, village, edit rng) is some(line) {
-    moves.push("say {line.text()}")
-  }
-
-  if moves.is_empty() { moves.push("pass") }
-  "You could: {moves.join("\nOr:        ")}"
+  suggested = hint.suggest(hand, game.ballad.village, waiting, not game.is_last_turn(), seed)
+  @tell(id, view.of_hint(suggested))
 }
 
 // Tells the room whose turn it is, or if the game is over, how it ended.
@@ -430,33 +401,8 @@ fn Room.announce_turn(edit self) {
     return
   }
 
-  @tell_everyone(heading(game))
-  @tell(game.current_player().id, briefing(game))
-}
-
-fn heading(game: Game) -> Text {
-  stage = if game.is_last_turn() {
-    "The last word"
-  } else {
-    "Round {game.round()} of {game.rounds}"
-  }
-
-  "\n== {stage}: {game.current_player().name}'s turn =="
-}
-
-// What a player is told as their turn begins.
-fn briefing(game: Game) -> Text {
-  "{overview(game, game.current_player().id)}\n{waiting_lines(game)}\n{prompt(game)}"
-}
-
-fn prompt(game: Game) -> Str {
-  if game.is_last_turn() {
-    "Your turn. Finish the ballad with answer NUMBER LINE, or pass."
-  } else if game.lines_open_to(game.current_player().id).is_empty() {
-    "Your turn. Type say LINE, or pass. Stuck? Type hint."
-  } else {
-    "Your turn. You may answer NUMBER LINE first. Then say LINE, or pass."
-  }
+  @tell_everyone(view.of_heading(game))
+  @tell(game.current_player().id, view.of_briefing(game))
 }
 
 // ## The pace

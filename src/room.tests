@@ -2,7 +2,9 @@ import ./command
 import ./ending { Ending }
 import ./fixtures { ann, bob }
 import ./game { Player, with_secrets }
+import ./hand { Hand }
 import ./prose
+import ./village { Village }
 
 type Who = ann | bob | cy
 
@@ -302,7 +304,7 @@ test "a waiting line is marked once the village has moved on" {
   for seed in 0..10 {
     var room = started_room(seed)
     while room.game is some(game) {
-      rows = waiting_lines(game).lines()[1..].map(row => Text(row))
+      rows = view.of_waiting_lines(game).lines()[1..].map(row => Text(row))
       for at, each in game.waiting {
         is_stuck = game.ballad.village.after(each.signed.line.event) is none
         expect rows[at].ends_with("(can't happen now)") == is_stuck

@@ -22,10 +22,11 @@ proof fn same_texts(a: Game, b: Game, viewer: PlayerId) {
   require a.looks_like(b, viewer)
   claim a.is_over() == b.is_over() and a.current_player().id == b.current_player().id
   claim a.current_player().name == b.current_player().name
-  claim heading(a) == heading(b)
-  claim if a.current_player().id == viewer { briefing(a) == briefing(b) }
+  claim view.of_heading(a) == view.of_heading(b)
+  claim if a.current_player().id == viewer { view.of_briefing(a) == view.of_briefing(b) }
   claim if a.players.any(player => player.id == viewer) {
-    a.player(viewer) == b.player(viewer) and secrets_of(a, viewer) == secrets_of(b, viewer)
+    a.player(viewer) == b.player(viewer)
+      and view.of_secrets(a, viewer) == view.of_secrets(b, viewer)
   }
 
   game.as_many_stay(a.players, b.players)
@@ -241,12 +242,12 @@ pub fn the_deal_keeps_secrets(
   if dealt.is_over() { return proof_only(true) }
   var b = copy a
   proof same_texts(dealt, twin, viewer)
-  (order, same_order) = (order_of_play(dealt), order_of_play(twin))
+  (order, same_order) = (view.of_order_of_play(dealt), view.of_order_of_play(twin))
   prove order == same_order
   prove dealt.players[1..].any(player => player.id == viewer)
     == twin.players[1..].any(player => player.id == viewer)
   if dealt.players.any(player => player.id == viewer) {
-    (mine, same) = (overview(dealt, viewer), overview(twin, viewer))
+    (mine, same) = (view.of_overview(dealt, viewer), view.of_overview(twin, viewer))
     prove mine == same
   }
 
@@ -298,11 +299,11 @@ pub fn the_clock_keeps_secrets(
   proof same_texts(next, other, viewer)
   (name, same_name) = (a.name_of(id), b.name_of(id))
   prove name == same_name
-  (title, same_title) = (heading(next), heading(other))
+  (title, same_title) = (view.of_heading(next), view.of_heading(other))
   prove title == same_title
   prove next.current_player().id == other.current_player().id
   if next.current_player().id == viewer {
-    (mine, same) = (briefing(next), briefing(other))
+    (mine, same) = (view.of_briefing(next), view.of_briefing(other))
     prove mine == same
   }
 
@@ -325,10 +326,14 @@ fn Room.run_out_of_time(edit self, viewer: PlayerId, now: MonotonicTime) {
     told = (old self).outbox_of(viewer)
       ?.with_line("{name} is out of time.")
       .with_line("{name} passes.")
-      .with_line(heading(next))
+      .with_line(view.of_heading(next))
     identical(@game, some(next))
       and @outbox_of(viewer)
-        == if next.current_player().id == viewer { told?.with_line(briefing(next)) } else { told }
+        == if next.current_player().id == viewer {
+          told?.with_line(view.of_briefing(next))
+        } else {
+          told
+        }
   }
 
   before = @playing()
@@ -340,9 +345,9 @@ fn Room.run_out_of_time(edit self, viewer: PlayerId, now: MonotonicTime) {
   @tick(now)
   if outcome is :made(after) and not after.is_over() {
     prove identical(@game, some(after))
-    title = heading(after)
+    title = view.of_heading(after)
     if after.current_player().id == viewer {
-      mine = briefing(after)
+      mine = view.of_briefing(after)
       prove @outbox_of(viewer) == heard?.with_line(title).with_line(mine)
     } else {
       prove @outbox_of(viewer) == heard?.with_line(title)

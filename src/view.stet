@@ -2,8 +2,10 @@
 import ./ballad { Ballad, Couplet, SignedLine }
 import ./cards { Action, Card, Phrase, Sound }
 import ./ending { Ending }
-import ./game { Game, Player, WaitingLine }
+import ./game { Game, Player }
 import ./hand { Hand }
+import ./hint { Hint }
+import ./identity { PlayerId }
 import ./prose { capitalized, listed }
 import ./village { Being, Place, Village }
 
@@ -100,12 +102,12 @@ fn of_signed(signed: SignedLine, punctuation: Str) -> Text {
   "{(signed.line.text() + punctuation).pad_end(48)}{signed.signature}"
 }
 
-pub fn of_waiting_lines(waiting: [WaitingLine], village: Village) -> Text {
-  if waiting.is_empty() { return "No line is waiting for an answer." }
-  rows = waiting.map(each => {
+pub fn of_waiting_lines(game: Game) -> Text {
+  if game.waiting.is_empty() { return "No line is waiting for an answer." }
+  rows = game.waiting.map(each => {
     line = each.signed.line
     sound = line.last_card().sound() else panic("a line ends in a name or a closer")
-    is_possible = village.obstacle_to(line.event) is none
+    is_possible = game.ballad.village.obstacle_to(line.event) is none
     number = "{each.number}."
     note = if is_possible { "" } else { " (can't happen now)" }
     "{number.pad_end(4)}{of_sound(sound)}  {of_signed(each.signed, "")}{note}"
@@ -153,6 +155,55 @@ fn fortune(ending: Ending) -> Text {
     :owns(being, thing) => "the {being.name} holds the {thing.name}"
     :married(a, b) => "the {a.name} is married to the {b.name}"
   }
+}
+
+// ## Turns
+
+pub fn of_order_of_play(game: Game) -> Text {
+  listed(game.players.map(player => of_name(player.name, game.bards.has(player.id))))
+}
+
+pub fn of_secrets(game: Game, id: PlayerId) -> Text {
+  player = game.player(id)
+  "{of_hand(player.hand)}\n{of_ending(player.ending, game.ballad.village)}"
+}
+
+pub fn of_overview(game: Game, id: PlayerId) -> Text {
+  "{of_village(game.ballad.village)}\n{of_secrets(game, id)}"
+}
+
+// What everyone is told as a turn begins.
+pub fn of_heading(game: Game) -> Text {
+  stage = if game.is_last_turn() {
+    "The last word"
+  } else {
+    "Round {game.round()} of {game.rounds}"
+  }
+
+  "\n== {stage}: {game.current_player().name}'s turn =="
+}
+
+// What a player is told as their own turn begins.
+pub fn of_briefing(game: Game) -> Text {
+  "{of_overview(game, game.current_player().id)}\n{of_waiting_lines(game)}\n{prompt(game)}"
+}
+
+fn prompt(game: Game) -> Str {
+  if game.is_last_turn() {
+    "Your turn. Finish the ballad with answer NUMBER LINE, or pass."
+  } else if game.lines_open_to(game.current_player().id).is_empty() {
+    "Your turn. Type say LINE, or pass. Stuck? Type hint."
+  } else {
+    "Your turn. You may answer NUMBER LINE first. Then say LINE, or pass."
+  }
+}
+
+pub fn of_hint(hint: Hint) -> Text {
+  var moves = List<Text>()
+  if hint.answer is some((number, line)) { moves.push("answer {number} {line.text()}") }
+  if hint.offer is some(line) { moves.push("say {line.text()}") }
+  if moves.is_empty() { moves.push("pass") }
+  "You could: {moves.join("\nOr:        ")}"
 }
 
 // ## The finished game
