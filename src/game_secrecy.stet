@@ -1,5 +1,5 @@
 // Proves that how a move turns out doesn't depend on the hands and endings that a player can't see.
-// room_secrecy.stet carries that through to what they're sent. The program never calls this code.
+// room/secrecy.stet carries that through to what they're sent. The program never calls this code.
 part of game
 
 // The two games differ at most in the other players' hands and endings, and in the cards to come.

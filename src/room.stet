@@ -1,5 +1,5 @@
 // A room of players, and what each of them has yet to be sent. Nothing here waits or uses a port.
-part room_pace, room_secrecy
+part room/terms, room/pace_proofs, room/secrecy
 
 import random { Rng }
 import rate_limit { Bucket, BucketLimit }
@@ -171,10 +171,6 @@ fn Room.dismiss(edit self, name: Str) {
   @remove_member(leaver.id)
 }
 
-spec fn Room.has_the_people_of(self, before: Room) -> Bool {
-  every id: PlayerId { before.outbox_of(id) is none or @outbox_of(id) is not none }
-}
-
 fn Room.has_member(self, name: Str) -> Bool {
   claim result == @roster().any(each => each.name == name)
 
@@ -185,23 +181,6 @@ fn Room.check_name_is_free(self, name: Str) {
   if @has_member(name) {
     fail Refused { reason: "Somebody in that room is already called {name}." }
   }
-}
-
-// Who is here, and what they're called.
-spec fn Room.roster(self) -> [Entrant] { roster_of(@members) }
-
-spec fn roster_of(members: [Member]) -> [Entrant] {
-  opaque
-  members.map(member => Entrant { id: member.id, name: member.name })
-}
-
-spec fn name_in(roster: [Entrant], id: PlayerId) -> Text? {
-  opaque
-  roster.first_where(each => each.id == id)?.name
-}
-
-spec fn with_name(roster: [Entrant], id: PlayerId, name: Text) -> [Entrant] {
-  roster.map(each => if each.id == id { Entrant { id, name } } else { each })
 }
 
 fn Room.seat(edit self, name: Name, outbox: Outbox?) -> PlayerId {
@@ -444,23 +423,6 @@ fn Room.wind_clock(edit self, now: MonotonicTime) {
   })
 }
 
-// The clock runs only in a game, and starts again just when the game has moved on.
-spec fn Room.has_wound(self, was: TurnClock?, now: MonotonicTime) -> Bool {
-  game = @game else return @clock is none
-  stage = Stage { turn: game.turn, has_answered: game.has_answered }
-  if was?.stage == stage { return @clock == was }
-  if game.is_bards_turn() {
-    return @clock == TurnClock { stage, ends: now + bard_pause, needs_warning: false }
-  }
-
-  @clock == TurnClock { stage, ends: now + @turn_time, needs_warning: @turn_time > warning_time }
-}
-
-// The clock is timing the move that the game is waiting for.
-spec fn Room.is_wound(self) -> Bool {
-  @clock?.stage == @game.map(game => Stage { turn: game.turn, has_answered: game.has_answered })
-}
-
 // Whether `tick` has anything to do.
 pub fn Room.is_due(self, now: MonotonicTime) -> Bool {
   clock = @clock else return false
@@ -501,25 +463,6 @@ fn Outbox.add_line(edit self, line: Str) {
   if @is_last { return }
   @is_last = @text.size + line.size > max_outbox_size
   @text.add(if @is_last { too_far_behind } else { "{line}\n" })
-}
-
-// An Outbox, as proofs see it.
-spec data Unsent { text: List<u8>, is_last: Bool }
-
-spec fn Outbox.unsent(self) -> Unsent { Unsent { text: @text.bytes, is_last: @is_last } }
-
-spec fn Unsent.with_line(self, line: [u8]) -> Unsent {
-  opaque
-  if @is_last { return self }
-  is_last = @text.size + line.size > max_outbox_size
-  Unsent { text: @text + if is_last { too_far_behind.bytes } else { line + ['\n'] }, is_last }
-}
-
-spec fn Room.outbox_of(self, id: PlayerId) -> Unsent? { outbox_in(@members, id) }
-
-spec fn outbox_in(members: [Member], id: PlayerId) -> Unsent? {
-  opaque
-  members.first_where(member => member.id == id)?.outbox?.unsent()
 }
 
 fn Room.tell(edit self, id: PlayerId, line: Str) {
