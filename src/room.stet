@@ -1,4 +1,5 @@
 // A room of players, and what each of them has yet to be sent. Nothing here waits or uses a port.
+part room/clock, room/pace, room/outbox
 part room/terms, room/pace_proofs, room/secrecy
 
 import random { Rng }
@@ -14,27 +15,10 @@ import ./prose { listed }
 import ./view
 
 const max_players = 6
-const warning_time = 30s
 const max_silence = 30m  // between games
 
-// A bard moves at the first tick after this pause. Ticks are a second apart, which leaves half a
-// second to spare at each end of the one to three seconds that people are promised.
-const bard_pause = 1500ms
-
-const max_outbox_size = 64 << 10  // A player who falls further behind than this is disconnected.
-
-// How fast a room takes joins and the requests that `is_paced` lists. The most that they can send a
-// player is about 3 KB for a join and a start, so a whole burst fits in an outbox, and what follows
-// is far below the 100 KB a second that a player is expected to read.
-const pace = BucketLimit { burst: 30, n: 10, per: 1s }
-
-const too_fast = "Too much is happening in that room at once. Try again in a moment."
 const game_under_way = "A game is under way in that room. Try another: join NAME ROOM"
 const bards_between_games = "Bards only come and go between games."
-const too_far_behind = "! You fell too far behind.\n"
-
-// If `is_last` is set, the player's connection ends after this text.
-pub data Outbox { text: Text = "", is_last: Bool = false }
 
 // A bard reads nothing, so it has no outbox.
 data Member { id: PlayerId, name: Name, outbox: Outbox? }
@@ -42,11 +26,6 @@ data Member { id: PlayerId, name: Name, outbox: Outbox? }
 fn Member.is_bard(self) -> Bool { @outbox is none }
 
 fn Member.title(self) -> Text { view.of_name(@name, @is_bard()) }
-
-// Times the player whose turn it is, and starts again whenever the game moves on. When it ends, a
-// person is out of time, and a bard makes its move.
-data TurnClock { stage: Stage, ends: MonotonicTime, needs_warning: Bool }
-data Stage { turn: Int, has_answered: Bool }
 
 pub type Room {
   name: Name,
@@ -221,6 +200,16 @@ fn Room.remove_member(edit self, id: PlayerId) {
   @members.retain(member => member.id != id)
 }
 
+fn Room.name_of(self, id: PlayerId) -> Text {
+  claim name_in(@roster(), id) == result
+
+  @members[@position_of(id)].name
+}
+
+fn Room.position_of(self, id: PlayerId) -> Int {
+  @members.find_where(member => member.id == id) else panic("only a member acts in a room")
+}
+
 // ## Playing
 
 // Carries out a player's request, or tells them why not.
@@ -382,139 +371,4 @@ fn Room.announce_turn(edit self) {
 
   @tell_everyone(view.of_heading(game))
   @tell(game.current_player().id, view.of_briefing(game))
-}
-
-// ## The pace
-
-// These are heard by everyone, and could be repeated without end. Moves have to wait for their
-// turn, and only the player who asks a question hears the answer.
-table is_paced(request: Request) -> Bool {
-  :rename(_) or :invite or :dismiss(_) or :start => true
-  :say(_) or :answer(..) or :pass                => false
-  :hint or :look or :hand or :lines or :ballad   => false
-}
-
-fn Room.check_pace(self, now: MonotonicTime) {
-  if @allowance.remaining(pace, now) < 1 { fail Refused { reason: too_fast } }
-}
-
-// Only a command that was carried out is counted, since nobody else hears of one that's refused.
-fn Room.spend_allowance(edit self, now: MonotonicTime) {
-  claim identical(self, Room { ..old self, allowance: @allowance })
-
-  _ = @allowance.try_take(pace, now)
-}
-
-// ## The turn clock
-
-fn Room.wind_clock(edit self, now: MonotonicTime) {
-  claim identical(self, Room { ..old self, clock: @clock, idle_since: @idle_since })
-  claim @has_wound(old @clock, now)
-  claim @idle_since == if @game is none and old @clock is not none { now } else { old @idle_since }
-
-  stage = @game.map(game => Stage { turn: game.turn, has_answered: game.has_answered })
-  if stage == @clock?.stage { return }
-  if stage is none { @idle_since = now }
-  time = if @game is some(game) and game.is_bards_turn() { bard_pause } else { @turn_time }
-  @clock = stage.map(current => TurnClock {
-    stage: current,
-    ends: now + time,
-    needs_warning: time > warning_time,
-  })
-}
-
-// Whether `tick` has anything to do.
-pub fn Room.is_due(self, now: MonotonicTime) -> Bool {
-  clock = @clock else return false
-  now >= clock.ends or (clock.needs_warning and clock.ends - now <= warning_time)
-}
-
-// Moves for a bard, warns a person whose time is nearly up, or passes for one whose time is.
-pub fn Room.tick(edit self, now: MonotonicTime) {
-  if not @is_due(now) { return }
-  game = @game else panic("the clock only runs in a game")
-  if game.is_bards_turn() { return @play_for_bard(now) }
-
-  id = game.current_player().id
-  edit clock = @clock else panic("a room that's due has a clock")
-  if now < clock.ends {
-    clock.needs_warning = false
-    @tell(id, "You have {warning_time} left.")
-  } else {
-    @tell_everyone("{@name_of(id)} is out of time.")
-    @handle(id, :pass, now)
-  }
-}
-
-// A bard's move is a request like anyone's, so the same rules judge it. It takes just one number
-// from the room, or the next bard's choice would depend on this one's hand.
-fn Room.play_for_bard(edit self, now: MonotonicTime) {
-  game = @game else panic("bards only move in a game")
-  move = bard.choose(game, @bard_rng.next())
-  @carry_out(game.current_player().id, move) catch _ { panic("a bard's move was refused") }
-  @wind_clock(now)
-}
-
-// ## Outboxes
-
-fn Outbox.add_line(edit self, line: Str) {
-  claim @unsent() == (old self).unsent().with_line(line)
-
-  if @is_last { return }
-  @is_last = @text.size + line.size > max_outbox_size
-  @text.add(if @is_last { too_far_behind } else { "{line}\n" })
-}
-
-fn Room.tell(edit self, id: PlayerId, line: Str) {
-  claim identical(self, Room { ..old self, members: @members })
-  claim @roster() == (old self).roster()
-
-  // Nobody else hears it.
-  claim every each: PlayerId {
-    @outbox_of(each)
-      == if each == id {
-        (old self).outbox_of(each)?.with_line(line)
-      } else {
-        (old self).outbox_of(each)
-      }
-  }
-
-  position = @position_of(id)
-  if edit @members[position].outbox is some(outbox) { outbox.add_line(line) }
-}
-
-fn Room.tell_everyone(edit self, line: Str) {
-  claim identical(self, Room { ..old self, members: @members })
-  claim @roster() == (old self).roster()
-  claim every id: PlayerId { @outbox_of(id) == (old self).outbox_of(id)?.with_line(line) }
-
-  for edit member in @members {
-    if edit member.outbox is some(outbox) { outbox.add_line(line) }
-  }
-}
-
-fn Room.name_of(self, id: PlayerId) -> Text {
-  claim name_in(@roster(), id) == result
-
-  @members[@position_of(id)].name
-}
-
-fn Room.position_of(self, id: PlayerId) -> Int {
-  @members.find_where(member => member.id == id) else panic("only a member acts in a room")
-}
-
-pub fn Room.has_output_for(self, id: PlayerId) -> Bool {
-  @members[@position_of(id)].outbox is some(outbox) and outbox.text != ""
-}
-
-pub fn Room.take_outbox(edit self, id: PlayerId) -> Outbox {
-  // A player is given their own outbox, and the others' are left alone.
-  claim @members.size == old @members.size
-  claim every at, was in old @members {
-    if was.id == id { was.outbox == result } else { @members[at] == was }
-  }
-
-  position = @position_of(id)
-  edit outbox = @members[position].outbox else panic("only a person has a connection")
-  replace(edit outbox, Outbox {})
 }
