@@ -1,5 +1,6 @@
-// A room of players, and what each of them has yet to be sent. Nothing here waits or uses a port.
-part room/seats, room/names, room/play, room/clock, room/pace, room/outbox
+// A room of players, and how it takes their requests. Each of its other jobs has a part in room/,
+// and the last three parts are only for proofs. None of it waits or uses a port.
+part room/seats, room/names, room/play, room/clock, room/pace, room/silence, room/outbox
 part room/terms, room/pace_proofs, room/secrecy
 
 import random { Rng }
@@ -15,8 +16,6 @@ import ./prose { listed }
 import ./view
 
 const max_players = 6
-
-const max_silence = 30m  // between games
 
 // A bard reads nothing, so it has no outbox.
 data Member { id: PlayerId, name: Name, outbox: Outbox? }
@@ -82,9 +81,11 @@ pub fn Room.handle(edit self, id: PlayerId, request: Request, now: MonotonicTime
     identical(@allowance, old @allowance)
   }
 
+  claim @has_noted_any_finish(old self, now)
+
   {
     if is_paced(request) { @check_pace(now) }
-    @carry_out(id, request)
+    @carry_out(id, request, now)
     if is_paced(request) { @spend_allowance(now) }
   } catch e {
     reason = match e {
@@ -98,25 +99,19 @@ pub fn Room.handle(edit self, id: PlayerId, request: Request, now: MonotonicTime
   @wind_clock(now)
 }
 
-fn Room.carry_out(edit self, id: PlayerId, request: Request) {
+fn Room.carry_out(edit self, id: PlayerId, request: Request, now: MonotonicTime) {
   match request {
     :rename(name) => @rename(id, name)
     :invite => @invite()
     :dismiss(name) => @dismiss(name)
     :start => @start()
-    :say(line) => @say(id, line)
-    :answer(number, line) => @answer(id, number, line)
-    :pass => @pass(id)
+    :say(line) => @say(id, line, now)
+    :answer(number, line) => @answer(id, number, line, now)
+    :pass => @pass(id, now)
     :hint => @give_hint(id)
     :look => @tell(id, view.of_village(@current_game().ballad.village))
     :hand => @tell(id, view.of_secrets(@current_game(), id))
     :lines => @tell(id, view.of_waiting_lines(@current_game()))
     :ballad => @tell(id, view.of_ballad(@current_game().ballad))
   }
-}
-
-// When a person who stays silent has to give up their seat. Everyone here was either in the room's
-// last game or has sent a line since, to join.
-pub fn Room.silence_deadline(self, last_line: MonotonicTime) -> MonotonicTime? {
-  if @game is none { max(last_line, @idle_since) + max_silence } else { none }
 }

@@ -13,13 +13,11 @@ data TurnClock { stage: Stage, ends: MonotonicTime, needs_warning: Bool }
 data Stage { turn: Int, has_answered: Bool }
 
 fn Room.wind_clock(edit self, now: MonotonicTime) {
-  claim identical(self, Room { ..old self, clock: @clock, idle_since: @idle_since })
+  claim identical(self, Room { ..old self, clock: @clock })
   claim @has_wound(old @clock, now)
-  claim @idle_since == if @game is none and old @clock is not none { now } else { old @idle_since }
 
   stage = @game.map(game => Stage { turn: game.turn, has_answered: game.has_answered })
   if stage == @clock?.stage { return }
-  if stage is none { @idle_since = now }
   time = if @game is some(game) and game.is_bards_turn() { bard_pause } else { @turn_time }
   @clock = stage.map(current => TurnClock {
     stage: current,
@@ -56,6 +54,6 @@ pub fn Room.tick(edit self, now: MonotonicTime) {
 fn Room.play_for_bard(edit self, now: MonotonicTime) {
   game = @game else panic("bards only move in a game")
   move = bard.choose(game, @bard_rng.next())
-  @carry_out(game.current_player().id, move) catch _ { panic("a bard's move was refused") }
+  @carry_out(game.current_player().id, move, now) catch _ { panic("a bard's move was refused") }
   @wind_clock(now)
 }

@@ -46,26 +46,26 @@ fn Room.show_the_deal(edit self, game: Game) {
 
 // ## Moves
 
-fn Room.say(edit self, id: PlayerId, line: Line) {
+fn Room.say(edit self, id: PlayerId, line: Line, now: MonotonicTime) {
   number = @current_game().offer(id, line)
   @tell_everyone("{@name_of(id)} says line {number}: {line.text()}...")
-  @announce_turn()
+  @move_on(now)
 }
 
-fn Room.answer(edit self, id: PlayerId, number: Int, line: Line) {
+fn Room.answer(edit self, id: PlayerId, number: Int, line: Line, now: MonotonicTime) {
   @current_game().answer(id, number, line)
   game = @current_game()
   couplet = game.ballad.couplets.last() else panic("an answer adds a couplet")
   @tell_everyone(
     "{@name_of(id)} answers line {number}, and it comes true:\n{view.of_couplet(couplet)}"
   )
-  if game.is_over() { return @announce_turn() }
+  if game.is_over() { return @finish_game(now) }
 
   @tell_everyone(view.of_village(game.ballad.village))
   @tell(id, "{view.of_secrets(game, id)}\nNow say a line of your own, or pass.")
 }
 
-fn Room.pass(edit self, id: PlayerId) {
+fn Room.pass(edit self, id: PlayerId, now: MonotonicTime) {
   // If the game goes on, everyone hears of it, and only the next player is briefed.
   claim if succeeds and @game is some(next) {
     every each: PlayerId {
@@ -83,20 +83,27 @@ fn Room.pass(edit self, id: PlayerId) {
 
   @current_game().pass(id)
   @tell_everyone("{@name_of(id)} passes.")
-  @announce_turn()
+  @move_on(now)
 }
 
-// Tells the room whose turn it is, or if the game is over, how it ended.
+// ## Between turns
+
+fn Room.move_on(edit self, now: MonotonicTime) {
+  game = @game else panic("only a game has turns")
+  if game.is_over() { @finish_game(now) } else { @announce_turn() }
+}
+
 fn Room.announce_turn(edit self) {
   game = @game else panic("only a game has turns")
-  if game.is_over() {
-    @tell_everyone("\n{view.of_finish(game)}\nType start to play again.")
-    @game = none
-    return
-  }
-
   @tell_everyone(view.of_heading(game))
   @tell(game.current_player().id, view.of_briefing(game))
+}
+
+fn Room.finish_game(edit self, now: MonotonicTime) {
+  game = @game else panic("only a game has a finish")
+  @tell_everyone("\n{view.of_finish(game)}\nType start to play again.")
+  @game = none
+  @idle_since = now
 }
 
 // ## Hints

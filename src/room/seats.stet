@@ -31,13 +31,15 @@ pub fn Room.join(edit self, name: Name, now: MonotonicTime) -> PlayerId {
 }
 
 pub fn Room.leave(edit self, id: PlayerId, now: MonotonicTime) {
+  claim @has_noted_any_finish(old self, now)
+
   name = @name_of(id)
   @remove_member(id)
   @tell_everyone("{name} has left.")
   edit game = @game else return
   was_their_turn = game.is_turn_of(id)
   game.leave(id)
-  if was_their_turn or game.is_over() { @announce_turn() }
+  if was_their_turn or game.is_over() { @move_on(now) }
   @wind_clock(now)
 }
 

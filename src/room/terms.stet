@@ -63,3 +63,10 @@ spec fn Room.has_wound(self, was: TurnClock?, now: MonotonicTime) -> Bool {
 spec fn Room.is_wound(self) -> Bool {
   @clock?.stage == @game.map(game => Stage { turn: game.turn, has_answered: game.has_answered })
 }
+
+// ## Silence
+
+// Silence is counted afresh just when a game has ended.
+spec fn Room.has_noted_any_finish(self, before: Room, now: MonotonicTime) -> Bool {
+  @idle_since == if before.game is not none and @game is none { now } else { before.idle_since }
+}
