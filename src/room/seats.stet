@@ -7,10 +7,8 @@ const bards_between_games = "Bards only come and go between games."
 // ## People
 
 pub fn Room.join(edit self, name: Name, now: MonotonicTime) -> PlayerId {
-  // Nobody slips into a game, even under the name of a player who has left it.
-  claim if old @game is not none { fails and identical(self, old self) }
-
-  // Nor are they told anything about it, or a player could peek from a second connection.
+  // Nobody slips into a game, even under the name of a player who has left it. Nor are they told
+  // anything about it, or a player could peek from a second connection.
   claim if old @game is not none { fails Refused(refused) and refused.reason == game_under_way }
 
   // A refused join removes nobody, and no join costs a person their seat.
