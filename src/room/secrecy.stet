@@ -116,7 +116,9 @@ pub fn a_pass_keeps_secrets(
   (next, other) = games_after(a, b, viewer, id, :pass) else return proof_only(true)
   try_out_move(edit a, id, :pass, now)
   try_out_move(edit b, id, :pass, now)
+  prove identical(a.game, some(next)) and identical(b.game, some(other))
   proof alike_games_read_alike(next, other, viewer)
+  prove a.outbox_of(viewer) == b.outbox_of(viewer)
   proof_only(a.looks_like(b, viewer))
 }
 
@@ -134,7 +136,9 @@ pub fn an_offer_keeps_secrets(
   (next, other) = games_after(a, b, viewer, id, :offer(line)) else return proof_only(true)
   try_out_move(edit a, id, :offer(line), now)
   try_out_move(edit b, id, :offer(line), now)
+  prove identical(a.game, some(next)) and identical(b.game, some(other))
   proof alike_games_read_alike(next, other, viewer)
+  prove a.outbox_of(viewer) == b.outbox_of(viewer)
   proof_only(a.looks_like(b, viewer))
 }
 
@@ -153,7 +157,9 @@ pub fn an_answer_keeps_secrets(
   (next, other) = games_after(a, b, viewer, id, :answer(number, line)) else return proof_only(true)
   try_out_move(edit a, id, :answer(number, line), now)
   try_out_move(edit b, id, :answer(number, line), now)
+  prove identical(a.game, some(next)) and identical(b.game, some(other))
   proof alike_games_read_alike(next, other, viewer)
+  prove a.outbox_of(viewer) == b.outbox_of(viewer)
   proof_only(a.looks_like(b, viewer))
 }
 
