@@ -21,7 +21,8 @@ pub fn new(fixed_seed: Int?, turn_time: Duration) -> SharedState<State> {
 }
 
 // A player's place in a room. However their connection ends, this is dropped and they leave.
-pub unique type Seat { room: Name, player: PlayerId } cleanup leave(room, player)
+pub unique type Seat { room: Name, player: PlayerId, last_line: MonotonicTime }
+  cleanup leave(room, player)
 
 pub fn join(room: Name, name: Name) -> Seat {
   player = shared_state.change(Shared, (state, tx) => {
@@ -32,7 +33,7 @@ pub fn join(room: Name, name: Name) -> Seat {
     id
   })
 
-  Seat { room, player }
+  Seat { room, player, last_line: Clock.monotonic() }
 }
 
 fn leave(name: Name, player: PlayerId) {
@@ -87,9 +88,12 @@ pub fn Seat.has_output(self) -> Bool {
   shared_state.read(Shared, state => state.rooms.at(@room).has_output_for(@player))
 }
 
-// How much longer the player may stay silent, given when they last sent a whole line.
-pub fn Seat.time_left(self, last_line: MonotonicTime) -> Duration {
-  deadline = shared_state.read(Shared, state => state.rooms.at(@room).silence_deadline(last_line))
+// Call this whenever the player has sent a whole line.
+pub fn Seat.restart_silence(edit self) { @last_line = Clock.monotonic() }
+
+// How much longer the player may stay silent.
+pub fn Seat.time_left(self) -> Duration {
+  deadline = shared_state.read(Shared, state => state.rooms.at(@room).silence_deadline(@last_line))
   (deadline else return forever) - Clock.monotonic()
 }
 

@@ -3,7 +3,7 @@ import net
 import tasks
 import server/listener
 import ./advice
-import ./command { Command, help_text }
+import ./command { Command, Name, help_text }
 import ./state { Seat }
 import ./view
 
@@ -20,64 +20,22 @@ pub const options: listener.Options = listener.Options {
 
 pub fn handle_connection(edit connection: listener.Connection) {
   connection.send(welcome)
-  if wait_for_join(edit connection) is some(seat) { play(edit connection, seat) }
-}
-
-// Returns none if the player quits first.
-fn wait_for_join(edit connection: listener.Connection) -> Seat? {
+  var seat: Seat? = none
   loop {
-    connection.mark_idle()
-    line = connection.read_line(max_line_size) catch :too_long {
-      skip_long_line(edit connection)
-      continue
+    if seat is some(taken) {
+      news = taken.take_outbox()
+      connection.send(news.text)
+      if news.is_last { return }
     }
 
+    connection.mark_idle()
+    if edit seat is some(taken) { wait_for_input_or_news(edit connection, edit taken) }
+    line = take_line(edit connection, seat) else continue
     match understand(edit connection, line) else continue {
-      :join(player, room) => {
-        return state.join(room, player) catch e {
-          refuse(edit connection, e.reason)
-          continue
-        }
-      }
+      :join(..) if seat is not none => refuse(edit connection, "You've already joined.")
+      :join(player, room) => seat = sit_down(edit connection, room, player)
+      :play(request) if seat is some(taken) => taken.request(request)
       :play(_) => refuse(edit connection, "Sit down first. Type: join NAME")
-      :scan(scanned) => connection.send("That scans.\n{advice.scansion(scanned.cards)}\n")
-      :words => connection.send("{view.of_face_up_cards()}\n")
-      :help => connection.send("{help_text}\n")
-      :blank => {}
-      :quit => {
-        connection.send("Farewell.\n")
-        return none
-      }
-    }
-  }
-}
-
-fn play(edit connection: listener.Connection, seat: Seat) {
-  // The listener would count part of a line, and silence during a game, so it's timed here instead.
-  connection.idle_timeout = forever
-  var last_line = Clock.monotonic()
-  loop {
-    outbox = seat.take_outbox()
-    connection.send(outbox.text)
-    if outbox.is_last { return }
-
-    connection.mark_idle()
-    if not wait_for_line(edit connection, seat, last_line) { continue }
-    last_line = Clock.monotonic()
-
-    // This doesn't wait, but in a burst it lets the others be sent each line's news.
-    line = connection.read_line_or(
-      max_line_size,
-      seat.news(),
-      () => seat.has_output(),
-    ) catch :too_long {
-      skip_long_line(edit connection)
-      continue
-    }
-
-    match understand(edit connection, line else continue) else continue {
-      :join(..) => refuse(edit connection, "You've already joined.")
-      :play(request) => seat.request(request)
       :scan(scanned) => connection.send("That scans.\n{advice.scansion(scanned.cards)}\n")
       :words => connection.send("{view.of_face_up_cards()}\n")
       :help => connection.send("{help_text}\n")
@@ -87,26 +45,17 @@ fn play(edit connection: listener.Connection, seat: Seat) {
   }
 }
 
-// Returns whether a whole line has arrived, or fails if the player has been silent for too long. It
-// returns whenever there's news or more input, so that an unfinished line holds nothing up.
-fn wait_for_line(
-  edit connection: listener.Connection,
-  seat: Seat,
-  last_line: MonotonicTime,
-) -> Bool {
-  if connection.buffered().has('\n') { return true }
+// Returns none if the room refuses them.
+fn sit_down(edit connection: listener.Connection, room: Name, player: Name) -> Seat? {
+  seat = state.join(room, player) catch e {
+    refuse(edit connection, e.reason)
+    return none
+  }
 
-  // Of a line that's too long, keep just enough that it still is, even if it ends in a CR.
-  excess = connection.buffered_size() - (max_line_size + 2)
-  if excess > 0 { connection.skip(excess) }
-
-  time_left = seat.time_left(last_line)
-  _ = connection.wait_for_more_input_or(seat.news(), time_left, () => seat.has_output())
-  if connection.buffered().has('\n') { return true }
-
-  // A game may have started during the wait. None can between here and the seat being given up.
-  if seat.time_left(last_line) <= 0s { fail listener.EndReason.idle }
-  false
+  // The listener would count part of a line, and silence during a game, so from now on it's timed
+  // by `wait_for_input_or_news`.
+  connection.idle_timeout = forever
+  seat
 }
 
 // Players are people, who mistype, so a bad line gets advice and doesn't end the connection.
@@ -115,11 +64,6 @@ fn understand(edit connection: listener.Connection, line: [u8]) -> Command? {
     refuse(edit connection, e.advice)
     none
   }
-}
-
-fn skip_long_line(edit connection: listener.Connection) {
-  connection.skip_line()
-  refuse(edit connection, "That's too long. The limit is {max_line_size} bytes.")
 }
 
 fn refuse(edit connection: listener.Connection, reason: Str) { connection.send("! {reason}\n") }
@@ -132,4 +76,42 @@ pub fn send_goodbye(socket: net.Conn, reason: listener.EndReason) {
     :idle => _ = Net.write(socket, "! You've been quiet too long. Farewell.\n")
     :too_long | :stopped(_) | :closed | :aborted => {}
   }
+}
+
+// ## Reading
+
+fn has_whole_line(connection: listener.Connection) -> Bool { connection.buffered().has('\n') }
+
+// This is where a player with a seat waits. It returns for any input or news, so that an unfinished
+// line holds nothing up, and fails if the player has been silent for too long.
+fn wait_for_input_or_news(edit connection: listener.Connection, edit seat: Seat) {
+  if not has_whole_line(connection) {
+    _ = connection.wait_for_more_input_or(seat.news(), seat.time_left(), () => seat.has_output())
+  }
+
+  if has_whole_line(connection) { return seat.restart_silence() }
+
+  // A game may have started during the wait. None can between here and the seat being given up.
+  if seat.time_left() <= 0s { fail listener.EndReason.idle }
+}
+
+// Returns the next line, or none if it's unfinished, or too long and so refused. It only waits for
+// a client that has no seat, and so no news.
+fn take_line(edit connection: listener.Connection, seat: Seat?) -> List<u8>? {
+  {
+    taken = seat else return connection.read_line(max_line_size)
+    if has_whole_line(connection) {
+      // In a burst, this lets the others be sent each line's news, where `read_line` wouldn't.
+      return connection.read_line_or(max_line_size, taken.news(), () => taken.has_output())
+    }
+
+    // Of an unfinished line that's too long, keep just enough that it still is, even after a CR.
+    excess = connection.buffered_size() - (max_line_size + 2)
+    if excess > 0 { connection.skip(excess) }
+  } catch :too_long {
+    connection.skip_line()
+    refuse(edit connection, "That's too long. The limit is {max_line_size} bytes.")
+  }
+
+  none
 }
