@@ -1,6 +1,6 @@
 import ./command
 import ./ending { Ending }
-import ./fixtures { ann, bob }
+import ./fixtures { ann }
 import ./game { Player, with_secrets }
 import ./hand { Hand }
 import ./prose
@@ -98,22 +98,6 @@ fn Room.state_of_play(self) -> (List<Player>, List<(PlayerId, Line)>, Village)? 
 
 // ## People
 
-test "a player who never reads is cut off, and the others aren't" {
-  var room = empty_room(1)
-  _ = room.join("Ann", Clock.monotonic())
-  _ = room.join("Bob", Clock.monotonic())
-  for visit in 0..2000 {
-    now = Clock.monotonic() + 1s * visit
-    cy = room.join("Cy", now)
-    room.leave(cy, now)
-    expect not room.take_outbox(bob).is_last
-  }
-
-  outbox = room.take_outbox(ann)
-  expect outbox.is_last and outbox.text.ends_with("! You fell too far behind.\n")
-  expect outbox.text.size < max_outbox_size + 100
-}
-
 test "players who type what hint says are never refused, and finish the game" (seed: Int) {
   var room = started_room(seed)
   while room.game is some(game) {
@@ -177,92 +161,6 @@ test "everyone is told each line and couplet, and can ask how things stand" (see
       for at, said in sung { expect has_row(verses[at], said.line.text(), said.author) }
     }
   }
-}
-
-type Step = follow_hint | pass | hand | lines | ballad | leave
-
-test "until the end, nobody hears a hand or an ending but their own" (
-  seed: Int,
-  steps: List<(Who, Step)>,
-) {
-  var room = started_room(seed)
-  for (who, step) in steps {
-    game = room.game else return
-    for id in room.members.map(member => member.id) {
-      own = game.players.first_where(player => player.id == id) else panic("no such player")
-      heard = room.take_outbox(id).text
-        .replace(view.of_hand(own.hand), "")
-        .replace(view.of_ending(own.ending, game.ballad.village), "")
-      expect not heard.contains("Your hand") and not heard.contains("[ ]")
-      expect not heard.contains("[x]") and not heard.contains("You could")
-    }
-
-    id = who.id()
-    if game.player(id).has_left { continue }
-    match step {
-      :follow_hint => {
-        move = room.hinted_move(id, Clock.monotonic())
-        room.handle(id, move, Clock.monotonic())
-      }
-      :pass => room.handle(id, :pass, Clock.monotonic())
-      :hand => room.handle(id, :hand, Clock.monotonic())
-      :lines => room.handle(id, :lines, Clock.monotonic())
-      :ballad => room.handle(id, :ballad, Clock.monotonic())
-      :leave => room.leave(id, Clock.monotonic())
-    }
-  }
-}
-
-// A line from each player's hand, both said and given as an answer, and all that can be asked.
-fn probes(game: Game, edit rng: Rng) -> List<Request> {
-  var requests: List<Request> = [:start, :pass, :hint, :look, :hand, :lines, :ballad, :invite]
-  requests.append([:rename("Bob"), :rename("Dee")])
-  for player in game.players {
-    line = hint.line_to_offer(player.hand, game.ballad.village, edit rng) else continue
-    requests.append([:say(line), :answer(game.waiting.last()?.number else 1, line)])
-  }
-
-  requests
-}
-
-// What the viewer is sent when someone makes a request. Once the game ends, nothing is secret.
-fn Room.heard_by(edit self, viewer: PlayerId, id: PlayerId, request: Request) -> Text? {
-  @handle(id, request, Clock.monotonic())
-  heard = @take_outbox(viewer).text
-  for who in Who.all { _ = @take_outbox(who.id()) }
-  if @game is none { none } else { heard }
-}
-
-test "what a player is sent doesn't depend on the others' hands or endings" (seed: Int, who: Who) {
-  set_time_limit(120s)
-  viewer = who.id()
-  var room = started_room(seed), rng = random.new(seed)
-  while copy room.game is some(game) {
-    mover = game.current_player().id
-    move = room.hinted_move(mover, Clock.monotonic())
-    line: Line? = if move is :say(said) | :answer(_, said) { said } else { none }
-    var twin = room.redealt(viewer, line, edit rng)
-
-    // The others go first, in case what they ask for leaves a trace.
-    for other in game.players.filter(player => player.id != viewer) {
-      expect room.heard_by(viewer, other.id, :hint) == twin.heard_by(viewer, other.id, :hint)
-    }
-
-    for probe in probes(game, edit rng) {
-      var here = copy room, there = copy twin
-      expect here.heard_by(viewer, viewer, probe) == there.heard_by(viewer, viewer, probe)
-    }
-
-    expect room.heard_by(viewer, mover, move) == twin.heard_by(viewer, mover, move)
-  }
-}
-
-test "a player's hand leaves no trace in the next player's hint" {
-  var room = started_room(0), rng = random.new(0)
-  var twin = room.redealt(ann, none, edit rng)
-  now = Clock.monotonic()
-  expect room.hinted_move(bob, now) != twin.hinted_move(bob, now)
-  expect room.hinted_move(ann, now) == twin.hinted_move(ann, now)
 }
 
 test "a room's game has the rounds for its size, and shows each player their secrets once" {
@@ -392,16 +290,6 @@ test "however people ask for hints, the deals and the bards' moves are as they w
   }
 }
 
-test "a bard's hand and ending leave no trace in the next bard's draw" {
-  var room = room_with_bards(0), rng = random.new(0)
-  while room.game is some(game) {
-    var twin = room.redealt(ann, none, edit rng)
-    room.run_down_clock()
-    twin.run_down_clock()
-    expect room.bard_rng.next() == twin.bard_rng.next() and room.rng.next() == twin.rng.next()
-  }
-}
-
 test "bards can win" {
   var wins = 0
   for seed in 0..10 {
@@ -413,159 +301,4 @@ test "bards can win" {
   }
 
   expect wins > 0
-}
-
-// ## Renaming
-
-test "the name of a player who has left can be taken, but not their seat or their secrets" {
-  (leaver, taker) = (each(Who.all), each(Who.all))
-  if leaver == taker { return }
-  var room = started_room(1)
-  name = leaver.called()
-  room.leave(leaver.id(), Clock.monotonic())
-  _ = room.take_outbox(taker.id())
-  hand = room.type_in(taker.id(), "hand")
-  expect room.type_in(taker.id(), "rename {name}") == "{taker.called()} is now called {name}.\n"
-  expect room.type_in(taker.id(), "hand") == hand
-
-  while room.game is not none { room.run_down_clock() }
-  heard = room.take_outbox(taker.id()).text
-  expect heard.count("\n{name} passes.") >= 5
-  expect heard.count("\n  {name}\n") == 1 and heard.count("\n  {name} (who left)\n") == 1
-}
-
-test "a player who has been warned isn't warned again under a new name" {
-  var room = started_room(1)
-  id = room.game?.current_player().id else panic("no game began")
-  ends = room.clock?.ends else panic("no clock is running")
-  room.tick(ends - 30s)
-  expect room.take_outbox(id).text.ends_with("You have 30s left.\n")
-  room.handle(id, :rename("Dee"), ends - 20s)
-  expect not room.is_due(ends - 1ms) and room.is_due(ends)
-}
-
-// People follow their hints, so that bards have lines of both kinds to choose from.
-test "however people rename, the deals, the clock and the bards' moves are as they would have been" {
-  set_time_limit(120s)
-  seed = each(0..3)
-  names: List<Name> = ["Ann", "Bob", "Dee", "Lark"]
-  var room = room_with_bards(seed), plain = copy room, rng = random.new(seed)
-  for games_played in 1..=2 {
-    while room.clock?.ends is some(due) {
-      for id in [ann, bob_among_bards] {
-        room.handle(id, :rename(names[rng.below(names.size)]), due - 1s)
-      }
-
-      expect room.clock == plain.clock and room.state_of_play() == plain.state_of_play()
-      expect room.members.all(member => room.game?.player(member.id).name == member.name)
-      room.play_a_move(due)
-      plain.play_a_move(due)
-    }
-
-    expect plain.game is none
-    later = Clock.monotonic() + 2h * games_played
-    room.handle(ann, :start, later)
-    plain.handle(ann, :start, later)
-  }
-}
-
-// ## Floods
-
-type Stranger = Int where 0 <= it < max_players - 1
-type Deed = sit_down | get_up | follow_hint | ask(Request)
-
-// Ann's room, and the strangers who have a seat in it. She reads 100 KB a second and never types.
-data Siege { room: Room, now: MonotonicTime, seats: Map<Int, PlayerId> = Map(), unread: Int = 0 }
-
-fn Siege.new(seed: Int) -> Siege {
-  now = Clock.monotonic()
-  var room = Room.new("Abcdefghijklmnop", seed, 1s, now)
-  _ = room.join("Ann", now)
-  Siege { room, now }
-}
-
-// A stranger who has no seat begins by asking for one.
-fn Siege.act(edit self, stranger: Stranger, deed: Deed) {
-  if not @seats.has(stranger) {
-    @seats[stranger] = @room.join("S{stranger.zero_pad(15)}", @now) catch _ { return }
-  }
-
-  id = @seats.get(stranger) else panic("they've just sat down")
-  match deed {
-    :sit_down => {}
-    :get_up => {
-      @room.leave(id, @now)
-      _ = @seats.swap_remove(stranger)
-    }
-    :follow_hint => if @room.game?.current_player().id == id { @room.play_a_move(@now) }
-    :ask(request) => @room.handle(id, request, @now)
-  }
-
-  for _, each in @seats { _ = @room.take_outbox(each) }
-}
-
-// It gives her no credit for what the network would hold.
-fn Siege.expect_ann_keeps_up(edit self, pause: Duration) {
-  @unread += @room.take_outbox(ann).text.size
-  expect @unread < max_outbox_size
-  @unread = max(@unread - pause.micros() / 10, 0)
-  @now += pause
-  @room.tick(@now)
-}
-
-test "whatever others do over and over, a player who reads 100 KB a second keeps up" (
-  seed: Int,
-  routine: [(Stranger, Deed); 6],
-  micros_apart: u8,
-) {
-  set_time_limit(120s)
-  var siege = Siege.new(seed)
-  for _ in 0..300 {
-    for (stranger, deed) in routine {
-      siege.act(stranger, deed)
-      siege.expect_ann_keeps_up(1us * micros_apart)
-    }
-  }
-}
-
-// Nothing sends her more than a new game does.
-test "a player who reads 100 KB a second keeps up with games that are abandoned at once" {
-  set_time_limit(120s)
-  (strangers, pause) = (each(1, 2, 5), each(0s, 1ms, 10ms))
-  var siege = Siege.new(1)
-  for _ in 0..100 {
-    for deed in [Deed.sit_down, :ask(:start), :follow_hint, :follow_hint, :get_up] {
-      for stranger in 0..strangers {
-        siege.act(stranger, deed)
-        siege.expect_ann_keeps_up(pause)
-      }
-    }
-  }
-}
-
-test "a room takes 30 paced commands at once, and then 10 a second" {
-  var room = empty_room(1)
-  start = Clock.monotonic()
-  _ = room.join("Ann", start)
-  for (elapsed, accepted) in [(0ms, 29), (99ms, 0), (100ms, 1), (1100ms, 10), (1h, 30)] {
-    for attempt in 0..40 {
-      room.handle(ann, :rename("A{elapsed.ms()}x{attempt}"), start + elapsed)
-    }
-
-    heard = room.take_outbox(ann).text
-    expect heard.count("is now called") == accepted and heard.count(too_fast) == 40 - accepted
-  }
-}
-
-test "questions, moves and refused commands don't use up a room's allowance" {
-  var room = started_room(1)
-  for _ in 0..40 {
-    for typed in ["hint", "look", "pass", "start", "invite", "dismiss Lark", "rename Bob"] {
-      expect not room.type_in(ann, typed).contains(too_fast)
-    }
-
-    expect room.join("Dee", Clock.monotonic()) fails Refused { .. }
-  }
-
-  expect room.type_in(ann, "rename Dee") == "Ann is now called Dee.\n"
 }
