@@ -56,6 +56,28 @@ test "a game ends when only one player is left" with scenarios {
 
 // ## Moves
 
+test "the first couplet comes true as README.md shows" with scenarios {
+  with_server(() => {
+    _ = send("ann", "join Ann\n")
+    _ = send("bob", "join Bob\nstart\nsay the queen then tumbled in the glade\n")
+    shown = """
+      Ann answers line 1, and it comes true:
+        The queen then tumbled in the glade,            Bob
+        The queen then stole the muddy spade.           Ann
+      The village
+        moat    the ring
+        spring  the snail, the ale
+        green   the king, the quill
+        glade   the miller, the queen (holding the spade)
+        jail    the maid, the tureen
+        mill    the goat, the coat
+
+      """
+    expect send("ann", "answer 1 the queen then stole the muddy spade\n").contains(shown)
+    expect receive("bob") == shown
+  })
+}
+
 // With this seed, Bob wants the queen in the glade, and the snail married to the king.
 test "two players sing a ballad, and it's read back with its winner" with scenarios {
   with_server(() => {
