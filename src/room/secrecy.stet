@@ -197,6 +197,9 @@ pub fn the_deal_keeps_secrets(
   if dealt.is_over() { return proof_only(true) }
   var b = copy a
   proof alike_games_read_alike(dealt, twin, viewer)
+
+  // These texts are built as code, and not inside a `prove`, which would also have to show that
+  // building them never outgrows a list.
   (order, same_order) = (view.of_order_of_play(dealt), view.of_order_of_play(twin))
   prove order == same_order
   prove dealt.players[1..].any(player => player.id == viewer)
