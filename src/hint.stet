@@ -34,8 +34,12 @@ pub fn line_to_offer(hand: Hand, village: Village, edit rng: Rng) -> Line? {
 
 // Returns the number of one of these lines, and an answer to it.
 fn answer_to(waiting: [WaitingLine], hand: Hand, village: Village, edit rng: Rng) -> (Int, Line)? {
+  // The shuffle comes first, since skipping it would change which line a seed then offers.
+  sketches = search.shuffled_sketches(hand, edit rng)
+  if waiting.is_empty() { return none }
+
   paddings = search.simple_paddings(hand)
-  for sketch in search.shuffled_sketches(hand, edit rng) {
+  for sketch in sketches {
     answered = waiting.first_where(each => sketch.answers(each.signed.line, village)) else continue
     if sketch.first_wording(paddings) is some(line) { return (answered.number, line) }
   }

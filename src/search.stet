@@ -40,16 +40,20 @@ pub fn Sketch.answers(self, first: Line, village: Village) -> Bool {
     and @can_happen_in(midway)
 }
 
-// The line that the sketch makes with this padding, if it scans.
+// The line that the sketch makes with this padding, if it scans with or without "then". It can't do
+// both, since that's one more syllable.
 fn Sketch.padded(self, padding: Padding) -> Line? {
   var sentence = copy padding.before_subject
   sentence.push(:noun(@subject))
-  if padding.has_then { sentence.push(:then) }
+  verb_at = sentence.size
   sentence.push(:phrase(@verb))
   sentence.extend(padding.before_object)
   sentence.push(:noun(@object))
   if @closer is some(closer) { sentence.push(:phrase(closer)) }
-  Line.of(sentence) catch _ { return none }
+  Line.of(sentence) catch _ {
+    sentence.insert(verb_at, :then)
+    Line.of(sentence) catch _ { return none }
+  }
 }
 
 pub fn Sketch.wordings(self, paddings: [Padding]) -> List<Line> {
@@ -68,8 +72,8 @@ pub fn Sketch.first_wording(self, paddings: [Padding]) -> Line? {
 //
 // Their order settles which line a seed gives, so changing it changes hints and bards' moves.
 
-// The cards that fill out a sketch: an opener, each "the", describers and "then".
-pub type Padding { before_subject: List<Card>, has_then: Bool, before_object: List<Card> }
+// The cards that fill out a sketch: an opener, each "the" and describers.
+pub type Padding { before_subject: List<Card>, before_object: List<Card> }
 
 // The describers that go before each name.
 data Describers { subject: List<Card>, object: List<Card> }
@@ -101,11 +105,10 @@ fn paddings_with(placings: [Describers], hand: Hand) -> List<Padding> {
   var paddings = List<Padding>()
   for opener in optional(hand.with_role(:opener)) {
     for describers in placings {
-      before_subject = as_cards(opener) + [Card.the] + describers.subject
-      before_object = [Card.the] + describers.object
-      for has_then in [false, true] {
-        paddings.push(Padding { before_subject, has_then, before_object })
-      }
+      paddings.push(Padding {
+        before_subject: as_cards(opener) + [Card.the] + describers.subject,
+        before_object: [Card.the] + describers.object,
+      })
     }
   }
 
