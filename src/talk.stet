@@ -85,10 +85,9 @@ fn has_whole_line(connection: listener.Connection) -> Bool { connection.buffered
 // This is where a player with a seat waits. It returns for any input or news, so that an unfinished
 // line holds nothing up, and fails if the player has been silent for too long.
 fn wait_for_input_or_news(edit connection: listener.Connection, edit seat: Seat) {
-  if not has_whole_line(connection) {
-    _ = connection.wait_for_more_input_or(seat.news(), seat.time_left(), () => seat.has_output())
-  }
+  if has_whole_line(connection) { return seat.restart_silence() }
 
+  _ = connection.wait_for_more_input_or(seat.news(), seat.time_left(), () => seat.has_output())
   if has_whole_line(connection) { return seat.restart_silence() }
 
   // A game may have started during the wait. None can between here and the seat being given up.
